@@ -1,0 +1,23 @@
+# Notes
+
+## Open questions
+- **What are "random bits", given that there are no retries?** A fixed number of bits can't pick
+  evenly among three things. So a draw asks its source for a fixed series of numbers, each below a
+  bound, and never throws a tree away. Turning bits into one such number is the source's job, and
+  `random.Rng` redraws a word for that with a chance of less than bound / 2^64.
+- **Is the empty tree a tree?** Here it isn't, even for binary trees. Every tree has a root, so a
+  fold always has a result.
+- **Do labeled trees have a root?** Here they do, since the spec counts children. Forgetting the
+  root of a tree that was drawn by size gives every unrooted tree equally often.
+- **Are the nodes of a binary tree its forks, or all of them?** All of them, and an only child is
+  either a left or a right one. A full binary tree is one whose counts have no only children.
+
+## Rules that must always hold
+1. What I get is a tree, with exactly the number of nodes that I asked for.
+2. If I give counts, exactly that many nodes have each number of children.
+3. Every tree of the kind that I asked for is as likely as any other.
+4. Encoding a tree and decoding it gives me the same tree, and folding it gives me that tree in my
+   own type.
+5. Counts are refused only if no tree has them, or no list could hold it, and I'm told how many
+   leaves too many or too few I gave.
+6. A draw never starts again, and no tree is too deep for the package.

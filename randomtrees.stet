@@ -3,6 +3,14 @@
 pub module
 
 import ./src/counts
+import ./src/ordered
+import ./src/preorder
+
+// A tree in which a node has any number of children, and their order matters.
+pub type OrderedTree = ordered.OrderedTree
 
 // Why no tree has the size or the counts that were asked for.
 pub type Refusal = counts.Refusal
+
+// Why a list isn't the code of a tree.
+pub type BadCode = preorder.BadCode

@@ -1,0 +1,42 @@
+import sim
+import tasks
+import ./fairness { all_lists, expect_fair }
+
+test "every order comes from one series of answers" {
+  size = each(0..=5)
+  orders = all_lists(size, size).filter(list => Set.of(list).size == size)
+  expect_fair(orders, (edit series) => {
+    var items = List.filled_by(size, item => item)
+    shuffle(edit items, edit series)
+    items
+  })
+}
+
+test "every way to set some flags is equally likely" {
+  set = each(0..=5)
+  lists = all_lists(5, 2).filter(list => list.sum() == set).map(list => list.map(bit => bit == 1))
+  expect_fair(lists, (edit series) => shuffled_flags(5, set, edit series))
+}
+
+test "an Rng shuffles as it does by itself" (seed: Int, items: List<Int>) {
+  var ours = copy items, our_rng = random.new(seed)
+  shuffle(edit ours, edit our_rng)
+  var theirs = copy items, their_rng = random.new(seed)
+  their_rng.shuffle(edit theirs)
+  expect ours == theirs
+}
+
+data Stuck { answer: Int }
+
+Stuck is Source {
+  fn below(edit self, _bound: Int) -> Int { @answer }
+}
+
+test "a source that answers out of range is caught" {
+  sim.allow_panics(1)
+  answer = each(-1, 2)
+  expect tasks.isolated(() => {
+    var source = Stuck { answer }
+    choose(edit source, 2)
+  }) fails tasks.StopReport { .. }
+}

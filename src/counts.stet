@@ -1,6 +1,8 @@
 // Decides whether a request describes a tree. A request is a number of nodes, or a list of counts
 // in which `counts[k]` says how many nodes have k children.
 
+import ./rotation { is_balanced }
+
 // This is the most items that a list can hold. Memory runs out long before.
 pub const max_nodes = 1 << 48
 
@@ -61,6 +63,37 @@ pub fn check_counts(counts: [Int]) -> Int fails Refusal {
   if nodes > places { fail :leaf_surplus(nodes - places) }
   if nodes < places { fail :leaf_shortage(places - nodes) }
   nodes
+}
+
+// Returns each node's number of children, from the fewest to the most.
+pub fn list_nodes(counts: [Int]) -> List<Int> fails Refusal {
+  claim succeeds == describe_a_tree(counts)
+  claim if succeeds { has_counts(result, counts) and is_balanced(result) }
+  claim if succeeds { result.size == counts.sum() }
+
+  var nodes = List<Int>()
+  nodes.reserve_exact(check_counts(counts))
+  for children, count in counts {
+    invariant nodes.size == counts[..children].sum()
+    invariant nodes.sum() == range_list(0, children).sum(k => k * counts[k])
+    invariant has_counts(nodes, counts[..children])
+    invariant every node in nodes { node >= 0 }
+
+    nodes.grow_by(count, children)
+  }
+
+  nodes
+}
+
+// `child_counts` has each number exactly as often as `counts` says, and has no other numbers.
+pub spec fn has_counts(child_counts: [Int], counts: [Int]) -> Bool {
+  every children: Int {
+    child_counts.count_of(children) == (counts.get(children) else 0)
+  }
+}
+
+pub spec fn describe_a_tree(counts: [Int]) -> Bool {
+  counts.all(count => count >= 0) and counts.sum() <= 1 << 48 and spare_nodes(counts) == 0
 }
 
 // Every node but the root is a child, so this is 0 for the counts of a tree.

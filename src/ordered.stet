@@ -1,12 +1,58 @@
 // Ordered trees, in which a node has any number of children and their order matters.
 
+import ./counts { Refusal, check_size, describe_a_tree, has_counts, list_nodes }
 import ./preorder { BadCode, is_tree_code }
+import ./rotation { is_balanced, root_position }
+import ./source { Source, shuffle, shuffled_flags }
 
 // The nodes are numbered from 0 in preorder, so the root is 0.
 pub type OrderedTree { code: List<Int> }
   claim is_tree_code(@code)
 
 OrderedTree is Equal
+
+// Draws one of the ordered trees that have `size` nodes.
+pub fn OrderedTree.draw(size: Int, edit source: any Source) -> OrderedTree fails Refusal {
+  claim succeeds == (1 <= size <= 1 << 48)
+  claim if succeeds { result.size() == size }
+
+  check_size(size)
+
+  // Shuffling size - 1 children with as many dividers shares the children out among `size` nodes.
+  flags = shuffled_flags(2 * (size - 1), size - 1, edit source)
+  var word = List.filled(size, 0), node = 0
+  for at, is_child in flags {
+    invariant word.sum() == flags[..at].count(flag => flag) and word.size == size
+    invariant every children in word { children >= 0 }
+
+    word[node] += Int(is_child)
+    node += Int(not is_child)
+  }
+
+  rotate_into_tree(word)
+}
+
+// Draws one of the ordered trees in which `counts[k]` nodes have k children.
+pub fn OrderedTree.draw_with_counts(counts: [Int], edit source: any Source) -> OrderedTree
+    fails Refusal {
+  claim succeeds == describe_a_tree(counts)
+  claim if succeeds {
+    has_counts(result.encode(), counts) and result.size() == counts.sum()
+  }
+
+  var word = list_nodes(counts)
+  shuffle(edit word, edit source)
+  rotate_into_tree(word)
+}
+
+fn rotate_into_tree(take word: List<Int>) -> OrderedTree {
+  proved require is_balanced(word)
+
+  claim is_permutation(result.code, old word)
+
+  word.rotate_left(root_position(word))
+  OrderedTree { code: word }
+}
 
 // Returns the number of nodes.
 pub fn OrderedTree.size(self) -> Int { @code.size }

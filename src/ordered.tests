@@ -1,3 +1,6 @@
+import random
+import ./fairness { counts_of, expect_fair }
+
 data Rose { children: List<Rose> }
 
 fn brackets(tree: OrderedTree) -> Text {
@@ -41,4 +44,54 @@ test "a list that isn't a tree's code is refused" {
   expect OrderedTree.decode([1, 0, 0]) fails :goes_on(2)
   expect OrderedTree.decode([0, 2, 0]) fails :goes_on(1)
   expect OrderedTree.decode([2, -1, 1]) fails :out_of_range(1)
+}
+
+// A forest is a first tree, which is a root above a smaller forest, and then the rest.
+fn all_forests(size: Int) -> List<List<Rose>> {
+  if size == 0 { return [[]] }
+  var forests = List<List<Rose>>()
+  for below_first in 0..size {
+    for children in all_forests(below_first) {
+      for rest in all_forests(size - 1 - below_first) {
+        forests.push([Rose { children }].list() + rest)
+      }
+    }
+  }
+
+  forests
+}
+
+fn all_codes(size: Int) -> List<List<Int>> {
+  all_forests(size - 1).map(children => plain_code(Rose { children }))
+}
+
+expect List.filled_by(7, n => all_codes(n + 1).size) == [1, 1, 2, 5, 14, 42, 132]
+
+test "every tree of a size is equally likely" {
+  size = each(1..=5)
+  expect_fair(all_codes(size), (edit series) => OrderedTree.draw(size, edit series).encode())
+}
+
+test "every tree with some counts is equally likely" {
+  for counts, codes in all_codes(each(1..=7)).group_by(code => counts_of(code)) {
+    expect_fair(codes, (edit series) => OrderedTree.draw_with_counts(counts, edit series).encode())
+  }
+}
+
+test "a drawn tree has its size, and comes back from its code" (seed: Int, extra: u8) {
+  var rng = random.new(seed)
+  tree = OrderedTree.draw(1 + Int(extra), edit rng)
+  expect tree.fold<Int>((_, sizes) => 1 + sizes.sum()) == 1 + Int(extra)
+  expect OrderedTree.decode(tree.encode()) == tree
+
+  counts = counts_of(tree.encode())
+  expect counts_of(OrderedTree.draw_with_counts(counts, edit rng).encode()) == counts
+}
+
+test "a refused draw leaves the source alone" {
+  var rng = random.new(1), untouched = random.new(1)
+  expect OrderedTree.draw(0, edit rng) fails :too_few_nodes(0)
+  expect OrderedTree.draw_with_counts([6, 0, 3], edit rng) fails :leaf_surplus(2)
+  expect OrderedTree.draw_with_counts([3, 0, 3], edit rng) fails :leaf_shortage(1)
+  expect rng.next() == untouched.next()
 }

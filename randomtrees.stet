@@ -2,6 +2,7 @@
 
 pub module
 
+import ./src/binary
 import ./src/counts
 import ./src/ordered
 import ./src/preorder
@@ -9,6 +10,12 @@ import ./src/source
 
 // A tree in which a node has any number of children, and their order matters.
 pub type OrderedTree = ordered.OrderedTree
+
+// A tree in which a node may have a left child, a right child, both or neither.
+pub type BinaryTree = binary.BinaryTree
+
+// Which children a node of a binary tree has.
+pub type Branches = binary.Branches
 
 // Where a draw gets its random numbers. A `random.Rng` is one.
 pub trait Source = source.Source

@@ -1,0 +1,131 @@
+// Binary trees, in which a node may have a left child, a right child, both or neither.
+
+import ./counts { Refusal, check_size, describe_a_tree, has_counts }
+import ./ordered { OrderedTree }
+import ./preorder { BadCode, is_tree_code }
+import ./rotation { root_position }
+import ./source { Source, choose, shuffled_flags }
+
+// Which children a node has.
+pub table Branches | children: Int | has_left: Bool | has_right: Bool {
+  leaf             | 0             | false          | false
+  left             | 1             | true           | false
+  right            | 1             | false          | true
+  both             | 2             | true           | true
+}
+
+table branches_of(has_left: Bool, has_right: Bool) -> Branches {
+  false | false => :leaf
+  true  | false => :left
+  false | true  => :right
+  true  | true  => :both
+}
+
+// The nodes are numbered from 0 in preorder, so the root is 0.
+pub type BinaryTree { code: List<Branches> }
+  claim is_tree_code(children_in(@code))
+
+BinaryTree is Equal
+
+// Draws one of the binary trees that have `size` nodes, counting the leaves.
+pub fn BinaryTree.draw(size: Int, edit source: any Source) -> BinaryTree fails Refusal {
+  claim succeeds == (1 <= size <= 1 << 48)
+  claim if succeeds { result.size() == size }
+
+  check_size(size)
+
+  // Each node has two places for a child, and size - 1 of all those places are filled.
+  places = shuffled_flags(2 * size, size - 1, edit source)
+  var code = List<Branches>()
+  for node in 0..size {
+    invariant code.size == node
+    invariant children_in(code).sum() == places[..2 * node].count(is_filled => is_filled)
+
+    code.push(branches_of(places[2 * node], places[2 * node + 1]))
+  }
+
+  code.rotate_left(root_position(child_counts(code)))
+  BinaryTree { code }
+}
+
+// Draws one of the binary trees in which `counts[k]` nodes have k children. So a full binary tree
+// with n forks is `[n + 1, 0, n]`.
+pub fn BinaryTree.draw_with_counts(counts: [Int; 3], edit source: any Source) -> BinaryTree
+    fails Refusal {
+  claim succeeds == describe_a_tree(counts)
+  claim if succeeds { has_counts(children_in(result.encode()), counts) }
+  claim if succeeds { result.size() == counts.sum() }
+
+  // Every shape has as many only children, and so as many ways to give them sides.
+  shape = OrderedTree.draw_with_counts(counts, edit source).encode()
+  var code = List<Branches>()
+  for node, children in shape {
+    invariant children_in(code) == shape[..node]
+
+    code.push(match children {
+      0 => :leaf
+      1 => if choose(edit source, 2) == 0 { :left } else { :right }
+      2 => :both
+      else => panic("the counts have no node with more than 2 children")
+    })
+  }
+
+  BinaryTree { code }
+}
+
+// Returns the number of nodes.
+pub fn BinaryTree.size(self) -> Int { @code.size }
+
+// Returns which children each node has, in preorder.
+pub fn BinaryTree.encode(self) -> List<Branches> { @code }
+
+// Returns the tree whose nodes have these children, in preorder.
+pub fn BinaryTree.decode(code: [Branches]) -> BinaryTree fails BadCode {
+  claim succeeds == is_tree_code(children_in(code))
+  claim if succeeds { result.encode() == code }
+
+  preorder.check_code(child_counts(code))
+  BinaryTree { code: copy code }
+}
+
+// Builds a value of your own from the leaves up, and from left to right. `build` is given a node's
+// number, and what it returned for that node's left and right children.
+pub fn BinaryTree.fold<T: Owned, E>(self, build: fn(Int, take T?, take T?) -> T fails E) -> T
+    fails E {
+  var subtrees = List<T>()
+  preorder.each_in_postorder(child_counts(@code), node => {
+    right = if @code[node].has_right { subtrees.pop() } else { none }
+    left = if @code[node].has_left { subtrees.pop() } else { none }
+    subtrees.push(build(node, left, right))
+  })
+
+  subtrees.pop() else panic("a tree has a root")
+}
+
+// Returns the shape of a tree of your own, given ways to find a node's children.
+pub fn BinaryTree.shape_of<T>(
+  root: T,
+  left_of: fn(T) -> read T?,
+  right_of: fn(T) -> read T?,
+) -> BinaryTree {
+  var code = List<Branches>(), unvisited = List<read T>()
+  unvisited.push(root)
+  while unvisited.pop() is some(node) {
+    invariant unvisited.size == 1 + children_in(code).sum() - code.size
+    invariant every earlier in 0..code.size { children_in(code)[..earlier].sum() >= earlier }
+
+    left = left_of(node)
+    right = right_of(node)
+    code.push(branches_of(left is not none, right is not none))
+    if right is some(child) { unvisited.push(child) }
+    if left is some(child) { unvisited.push(child) }
+  }
+
+  BinaryTree { code }
+}
+
+fn child_counts(code: [Branches]) -> List<Int> { code.map(node => node.children) }
+
+pub spec fn children_in(code: [Branches]) -> [Int] {
+  code.map(node => Int(node.has_left) + Int(node.has_right))
+}

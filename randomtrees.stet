@@ -4,6 +4,7 @@ pub module
 
 import ./src/binary
 import ./src/counts
+import ./src/labeled
 import ./src/ordered
 import ./src/preorder
 import ./src/source
@@ -17,6 +18,9 @@ pub type BinaryTree = binary.BinaryTree
 // Which children a node of a binary tree has.
 pub type Branches = binary.Branches
 
+// A tree whose nodes are told apart by their numbers, and whose children have no order.
+pub type LabeledTree = labeled.LabeledTree
+
 // Where a draw gets its random numbers. A `random.Rng` is one.
 pub trait Source = source.Source
 
@@ -25,3 +29,6 @@ pub type Refusal = counts.Refusal
 
 // Why a list isn't the code of a tree.
 pub type BadCode = preorder.BadCode
+
+// Why a list of parents isn't a tree.
+pub type BadParents = labeled.BadParents

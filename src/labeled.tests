@@ -1,0 +1,77 @@
+import ./fairness { all_lists }
+
+// Returns every way to give each of `size` nodes a parent or none.
+fn all_parent_lists(size: Int) -> List<List<Int?>> {
+  all_lists(size, size + 1).map(list => list.map(n => if n < size { some(n) } else { none }))
+}
+
+fn reaches_a_root(parents: [Int?], start: Int) -> Bool {
+  var node = start
+  for _ in parents { node = parents[node] else return true }
+  false
+}
+
+fn is_a_tree(parents: [Int?]) -> Bool {
+  parents.count(parent => parent is none) == 1
+    and List.filled_by(parents.size, node => node).all(node => reaches_a_root(parents, node))
+}
+
+fn all_trees(size: Int) -> List<List<Int?>> {
+  all_parent_lists(size).filter(list => is_a_tree(list))
+}
+
+// These are Cayley's numbers, n^(n - 1).
+expect List.filled_by(5, n => all_trees(n + 1).size) == [1, 2, 9, 64, 625]
+
+// This is Prüfer's rule as a textbook gives it, which searches afresh for each leaf.
+fn plain_code(parents: [Int?]) -> List<Int> {
+  var left = List.filled_by(parents.size, node => node), code = List<Int>()
+  while left.size > 1 {
+    at = left.find_where(node => not left.any(other => parents[other] == node))
+      else panic("no leaf")
+    code.push(parents[left.remove(at)] else panic("the root went early"))
+  }
+
+  code
+}
+
+// It's the usual example of a Prüfer sequence, 4 4 4 5, but numbered from 0 and with its root.
+test "a known sequence gives its tree" {
+  expect LabeledTree.decode([3, 3, 3, 4, 5]).parents() == [3, 3, 3, 4, 5, none]
+  expect LabeledTree.decode([2, 0, 3]).parents() == [3, 2, 0, none]
+  expect LabeledTree.decode([]).parents() == [none]
+}
+
+test "every small tree has the textbook's code, and comes back from it" {
+  for parents in all_trees(each(1..=5)) {
+    tree = LabeledTree.from_parents(parents)
+    expect tree.parents() == parents and tree.encode() == plain_code(parents)
+    expect LabeledTree.decode(tree.encode()) == tree
+  }
+}
+
+test "any code comes back from its tree" (numbers: List<u8>) {
+  code = numbers.map(number => Int(number) % (numbers.size + 1))
+  tree = LabeledTree.decode(code)
+  expect is_a_tree(tree.parents()) and plain_code(tree.parents()) == code
+  expect tree.encode() == code and LabeledTree.from_parents(tree.parents()) == tree
+}
+
+test "all other small lists of parents are refused, with a node that's at fault" {
+  for parents in all_parent_lists(each(0..=5)).filter(list => not is_a_tree(list)) {
+    match parents.count(parent => parent is none) {
+      0 => expect LabeledTree.from_parents(parents) fails :no_root
+      1 => expect LabeledTree.from_parents(parents) fails :cut_off(node)
+        and not reaches_a_root(parents, node)
+      else =>
+        expect LabeledTree.from_parents(parents) fails :second_root(node) and parents[node] is none
+    }
+  }
+}
+
+test "a number that isn't a node is refused" {
+  expect LabeledTree.decode([0, 3]) fails :out_of_range(1)
+  expect LabeledTree.decode([-1, 0]) fails :out_of_range(0)
+  expect LabeledTree.from_parents([none, 2]) fails :unknown_parent(1)
+  expect LabeledTree.from_parents([-1, none]) fails :unknown_parent(0)
+}

@@ -1,8 +1,10 @@
 // Labeled trees, whose n nodes are numbered from 0 to n - 1. Any node may be the root, and a node's
 // children have no order.
 
+import ./counts { Refusal, check_size, list_nodes }
 import ./preorder { BadCode }
 import ./pruner { Pruner, removed }
+import ./source { Source, choose, shuffle }
 
 pub type LabeledTree {
   parent_of: List<Int?>,
@@ -27,11 +29,66 @@ BadParents is Shown {
   }
 }
 
+// Draws one of the labeled trees that have `size` nodes.
+pub fn LabeledTree.draw(size: Int, edit source: any Source) -> LabeledTree fails Refusal {
+  check_size(size)
+  var code = List.filled(size - 1, 0)
+  for edit parent in code { parent = choose(edit source, size) }
+  from_code(code)
+}
+
+// Draws one of the labeled trees in which `counts[k]` nodes have k children.
+pub fn LabeledTree.draw_with_counts(counts: [Int], edit source: any Source) -> LabeledTree
+    fails Refusal {
+  // However the counts are dealt out to the nodes, the same number of trees have them.
+  var child_counts = list_nodes(counts)
+  shuffle(edit child_counts, edit source)
+
+  // A Prüfer sequence names each node once for each of its children.
+  var code = List<Int>()
+  for node, children in child_counts { code.grow_by(children, node) }
+  shuffle(edit code, edit source)
+  from_code(code)
+}
+
 // Returns the number of nodes.
 pub fn LabeledTree.size(self) -> Int { @parent_of.size }
 
 // Returns each node's parent, which is none for the root.
 pub fn LabeledTree.parents(self) -> List<Int?> { @parent_of }
+
+// Returns each edge as `(parent, child)`, in order of the children.
+pub fn LabeledTree.edges(self) -> List<(Int, Int)> {
+  var edges = List<(Int, Int)>()
+  for child, entry in @parent_of {
+    if entry is some(parent) { edges.push((parent, child)) }
+  }
+
+  edges
+}
+
+// Builds a value of your own from the leaves up. `build` is given a node's number, and what it
+// returned for each of that node's children, from the smallest number to the largest.
+pub fn LabeledTree.fold<T: Owned, E>(self, build: fn(Int, take List<T>) -> T fails E) -> T fails E {
+  var first_child = List<Int?>.filled(@size(), none)
+  var next_sibling = List<Int?>.filled(@size(), none)
+  for node, entry in reverse @parent_of {
+    if entry is some(parent) { next_sibling[node] = replace(edit first_child[parent], node) }
+  }
+
+  var subtrees = List<T?>.filled_by(@size(), _ => none)
+  for node in @pruning_order {
+    var children = List<T>(), next = first_child[node]
+    while next is some(child) {
+      children.push(subtrees[child].take() else panic("a child is pruned before its parent"))
+      next = next_sibling[child]
+    }
+
+    subtrees[node] = build(node, children)
+  }
+
+  subtrees[@pruning_order[@size() - 1]].take() else panic("the root is pruned last")
+}
 
 // Returns the tree's Prüfer sequence, which is the parent of each node in turn as the smallest leaf
 // is removed. A tree of n nodes has n - 1 numbers, of which the last is the root.

@@ -1,4 +1,5 @@
-import ./fairness { all_lists }
+import random
+import ./fairness { all_lists, counts_of, expect_fair }
 
 // Returns every way to give each of `size` nodes a parent or none.
 fn all_parent_lists(size: Int) -> List<List<Int?>> {
@@ -74,4 +75,55 @@ test "a number that isn't a node is refused" {
   expect LabeledTree.decode([-1, 0]) fails :out_of_range(0)
   expect LabeledTree.from_parents([none, 2]) fails :unknown_parent(1)
   expect LabeledTree.from_parents([-1, none]) fails :unknown_parent(0)
+}
+
+fn counts_in(parents: [Int?]) -> List<Int> {
+  counts_of(List.filled_by(parents.size, node => parents.count(parent => parent == node)))
+}
+
+test "every tree of a size is equally likely" {
+  size = each(1..=5)
+  expect_fair(all_trees(size), (edit series) => LabeledTree.draw(size, edit series).parents())
+}
+
+test "every tree with some counts is equally likely" {
+  for counts, trees in all_trees(each(1..=5)).group_by(parents => counts_in(parents)) {
+    expect_fair(trees, (edit series) => LabeledTree.draw_with_counts(counts, edit series).parents())
+  }
+}
+
+fn without_root(tree: LabeledTree) -> List<(Int, Int)> {
+  tree.edges().map(((a, b)) => (min(a, b), max(a, b))).sorted()
+}
+
+test "without its root, every tree of a size is still equally likely" {
+  unrooted = Set.of(all_trees(5).map(parents => without_root(LabeledTree.from_parents(parents))))
+  expect unrooted.size == 125
+  expect_fair(unrooted.keys(), (edit series) => without_root(LabeledTree.draw(5, edit series)))
+}
+
+expect LabeledTree.from_parents([3, 2, 0, none]).edges() == [(3, 0), (2, 1), (0, 2)]
+
+fn plain_text(parents: [Int?], node: Int) -> Text {
+  children = List.filled_by(parents.size, child => child).filter(child => parents[child] == node)
+  "{node}({children.map(child => plain_text(parents, child)).join(" ")})"
+}
+
+test "a drawn tree has its size, and folds as a recursion would" (seed: Int, extra: u8) {
+  var rng = random.new(seed)
+  tree = LabeledTree.draw(1 + Int(extra), edit rng)
+  parents = tree.parents()
+  expect parents.size == 1 + Int(extra) and is_a_tree(parents)
+
+  text = tree.fold<Text>((node, children) => "{node}({children.join(" ")})")
+  expect text == plain_text(parents, parents.find(none) else panic("no root"))
+
+  counts = counts_in(parents)
+  expect counts_in(LabeledTree.draw_with_counts(counts, edit rng).parents()) == counts
+}
+
+test "a request that no tree fits is refused" {
+  var rng = random.new(1)
+  expect LabeledTree.draw(0, edit rng) fails :too_few_nodes(0)
+  expect LabeledTree.draw_with_counts([5, 1, 0, 1], edit rng) fails :leaf_surplus(2)
 }

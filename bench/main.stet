@@ -1,0 +1,62 @@
+// Draws, encodes, decodes and folds large trees of each kind, and prints how long that takes. It
+// panics if one comes out wrong. Its argument is the number of nodes.
+import random
+import randomtrees { BinaryTree, LabeledTree, OrderedTree }
+
+fn timed<T, E>(step: Str, work: fn() -> T fails E) -> T fails E {
+  start = Clock.monotonic()
+  outcome = work()
+  Console.print("{step.pad_end(28)}{(Clock.monotonic() - start).ms()} ms")
+  outcome
+}
+
+fn try_ordered(size: Int, tree: OrderedTree) {
+  decoded = timed("  encode and decode", () => OrderedTree.decode(tree.encode()))
+  nodes = timed("  fold", () => tree.fold<Int>((_, sizes) => 1 + sizes.sum()))
+  if decoded != tree or nodes != size { panic("an ordered tree came out wrong") }
+}
+
+fn try_binary(size: Int, tree: BinaryTree) {
+  decoded = timed("  encode and decode", () => BinaryTree.decode(tree.encode()))
+  nodes =
+    timed("  fold", () => tree.fold<Int>((_, left, right) => 1 + (left else 0) + (right else 0)))
+  if decoded != tree or nodes != size { panic("a binary tree came out wrong") }
+}
+
+fn try_labeled(size: Int, tree: LabeledTree) {
+  decoded = timed("  encode and decode", () => LabeledTree.decode(tree.encode()))
+  rebuilt = timed("  from parents", () => LabeledTree.from_parents(tree.parents()))
+  nodes = timed("  fold", () => tree.fold<Int>((_, sizes) => 1 + sizes.sum()))
+  if decoded != tree or rebuilt != tree or nodes != size { panic("a labeled tree came out wrong") }
+}
+
+fn main() -> u8 {
+  size = Env.args().first()?.to_int() else 0
+  if size < 3 {
+    Log.line("give a number of nodes, which is at least 3")
+    return 2
+  }
+
+  var rng = random.new(1)
+  try_ordered(size, timed("ordered, by size", () => OrderedTree.draw(size, edit rng)))
+  try_binary(size, timed("binary, by size", () => BinaryTree.draw(size, edit rng)))
+  try_labeled(size, timed("labeled, by size", () => LabeledTree.draw(size, edit rng)))
+
+  // These are the deepest tree and a bushy one.
+  forks = size / 3
+  for (name, counts) in [
+    ("path", [1, size - 1, 0]),
+    ("bush", [forks + 1, size - 2 * forks - 1, forks]),
+  ] {
+    try_ordered(size, timed("ordered {name}", () => OrderedTree.draw_with_counts(counts, edit rng)))
+    try_binary(size, timed("binary {name}", () => BinaryTree.draw_with_counts(counts, edit rng)))
+    try_labeled(size, timed("labeled {name}", () => LabeledTree.draw_with_counts(counts, edit rng)))
+  }
+
+  // This is the widest.
+  var star = List.filled(size, 0)
+  (star[0], star[size - 1]) = (size - 1, 1)
+  try_ordered(size, timed("ordered star", () => OrderedTree.draw_with_counts(star, edit rng)))
+  try_labeled(size, timed("labeled star", () => LabeledTree.draw_with_counts(star, edit rng)))
+  0
+}

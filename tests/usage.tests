@@ -1,0 +1,78 @@
+// These tests see only what the package's users do.
+import random
+import randomtrees { BinaryTree, LabeledTree, OrderedTree, Source }
+
+// Draws 100 times for each tree, and applies Pearson's test. The limit is five standard deviations.
+fn expect_even<T: Key + Copy + Owned>(trees: Int, draw: fn(edit random.Rng) -> T) {
+  var rng = random.new(2027), tally = Map<T, Int>()
+  for _ in 0..100 * trees { tally.increment(draw(edit rng)) }
+  expect tally.size == trees
+
+  chi_square = F64(tally.values().sum(times => (times - 100) * (times - 100))) / 100.0
+  expect (chi_square - F64(trees - 1)).abs() < 5.0 * F64(2 * (trees - 1)).sqrt()
+}
+
+fn factorial(n: Int) -> Int {
+  if n == 0 { 1 } else { n * factorial(n - 1) }
+}
+
+// Returns how many orders there are of some items that come in groups of equal ones.
+fn orders(groups: [Int]) -> Int {
+  var count = factorial(groups.sum())
+  for size in groups { count /= factorial(size) }
+  count
+}
+
+fn catalan(n: Int) -> Int { orders([n, n]) / (n + 1) }
+
+// The first five are too large for the tests that try every series of answers.
+test "an Rng spreads its draws evenly" {
+  expect_even(catalan(7), (edit rng) => OrderedTree.draw(8, edit rng).encode())
+  expect_even(catalan(7), (edit rng) => BinaryTree.draw(7, edit rng).encode())
+  expect_even(orders([5, 1, 2, 1]) / 9, (edit rng) => {
+    OrderedTree.draw_with_counts([5, 1, 2, 1], edit rng).encode()
+  })
+
+  expect_even(orders([4, 2, 3]) / 9 * 4, (edit rng) => {
+    BinaryTree.draw_with_counts([4, 2, 3], edit rng).encode()
+  })
+
+  expect_even(orders([4, 1, 1]) * orders([2, 3]), (edit rng) => {
+    LabeledTree.draw_with_counts([4, 0, 1, 1], edit rng).parents()
+  })
+
+  expect_even(5.pow(4), (edit rng) => LabeledTree.draw(5, edit rng).parents())
+}
+
+// A user's own source can use a port.
+data SystemSource {}
+
+SystemSource is Source {
+  fn below(edit self, bound: Int) -> Int { Random.below(bound) }
+}
+
+test "a source of your own draws trees" {
+  var source = SystemSource {}
+  expect OrderedTree.draw(20, edit source).size() == 20
+  expect BinaryTree.draw(20, edit source).size() == 20
+  expect LabeledTree.draw(20, edit source).size() == 20
+}
+
+// It can't be copied, so a fold has to move it.
+unique type Nest { inside: List<Nest> }
+
+test "a very deep tree goes into your own type and back" {
+  var rng = random.new(1)
+  path = OrderedTree.draw_with_counts([1, 199_999], edit rng)
+  nest = path.fold<Nest>((_, take inside) => Nest { inside })
+  expect OrderedTree.shape_of(nest, node => node.inside) == path
+}
+
+data Chain { next: Box<Chain>? = none, other: Box<Chain>? = none }
+
+test "the shape of a very deep binary tree can be read" {
+  var chain = Chain {}
+  for _ in 1..200_000 { chain = Chain { next: Box.of(chain) } }
+  code = BinaryTree.shape_of(chain, node => node.other, node => node.next).encode()
+  expect code.size == 200_000 and code.count(node => node == :right) == 199_999
+}

@@ -1,9 +1,13 @@
 // Labeled trees, whose n nodes are numbered from 0 to n - 1. Any node may be the root, and a node's
 // children have no order.
 
-import ./counts { Refusal, check_size, list_nodes }
+import ./counts { Refusal, check_size, describe_a_tree, has_counts, list_nodes }
 import ./preorder { BadCode }
-import ./pruner { Pruner, removed }
+import ./pruner { Pruner, removed, some_node_is_a_leaf }
+import ./pruning_laws {
+  ends_at_root, has_no_repeats, is_leaf, is_unnamed, lists_parents, takes_smallest_leaves,
+  takes_smallest_unnamed,
+}
 import ./source { Source, choose, shuffle }
 
 pub type LabeledTree {
@@ -12,6 +16,8 @@ pub type LabeledTree {
   // The order in which the nodes go if the smallest leaf is always removed. The root is last.
   pruning_order: List<Int>,
 }
+  claim ends_at_root(@parent_of, @pruning_order)
+  claim takes_smallest_leaves(@parent_of, @pruning_order)
 
 LabeledTree is Equal
 
@@ -31,6 +37,9 @@ BadParents is Shown {
 
 // Draws one of the labeled trees that have `size` nodes.
 pub fn LabeledTree.draw(size: Int, edit source: any Source) -> LabeledTree fails Refusal {
+  claim succeeds == (1 <= size <= 1 << 48)
+  claim if succeeds { result.size() == size }
+
   check_size(size)
   var code = List.filled(size - 1, 0)
   for edit parent in code { parent = choose(edit source, size) }
@@ -40,15 +49,30 @@ pub fn LabeledTree.draw(size: Int, edit source: any Source) -> LabeledTree fails
 // Draws one of the labeled trees in which `counts[k]` nodes have k children.
 pub fn LabeledTree.draw_with_counts(counts: [Int], edit source: any Source) -> LabeledTree
     fails Refusal {
+  claim succeeds == describe_a_tree(counts)
+  claim if succeeds { has_counts(children_in(result.parents()), counts) }
+  claim if succeeds { result.size() == counts.sum() }
+
   // However the counts are dealt out to the nodes, the same number of trees have them.
   var child_counts = list_nodes(counts)
   shuffle(edit child_counts, edit source)
 
   // A Prüfer sequence names each node once for each of its children.
   var code = List<Int>()
-  for node, children in child_counts { code.grow_by(children, node) }
+  for node, children in child_counts {
+    invariant code.size == child_counts[..node].sum()
+    invariant every parent in code { 0 <= parent < node }
+    invariant every parent in 0..node { code.count_of(parent) == child_counts[parent] }
+
+    code.grow_by(children, node)
+  }
+
+  prove code.size + 1 == child_counts.size
   shuffle(edit code, edit source)
-  from_code(code)
+  prove every parent in 0..=code.size { code.count_of(parent) == child_counts[parent] }
+  tree = from_code(code)
+  prove children_in(tree.parent_of) == child_counts
+  tree
 }
 
 // Returns the number of nodes.
@@ -93,6 +117,8 @@ pub fn LabeledTree.fold<T: Owned, E>(self, build: fn(Int, take List<T>) -> T fai
 // Returns the tree's Prüfer sequence, which is the parent of each node in turn as the smallest leaf
 // is removed. A tree of n nodes has n - 1 numbers, of which the last is the root.
 pub fn LabeledTree.encode(self) -> List<Int> {
+  claim lists_parents(result, @parent_of, @pruning_order)
+
   @pruning_order[..@size() - 1].map(
     node => @parent_of[node] else panic("only the root has no parent")
   )
@@ -100,32 +126,88 @@ pub fn LabeledTree.encode(self) -> List<Int> {
 
 // Returns the tree that has this Prüfer sequence. Any n - 1 numbers from 0 to n - 1 are one.
 pub fn LabeledTree.decode(code: [Int]) -> LabeledTree fails BadCode {
+  claim never panics
+  claim succeeds == code.all(node => 0 <= node <= code.size)
+  claim if succeeds { result.encode() == code }
+
   if code.find_where(node => not (0 <= node <= code.size)) is some(at) { fail :out_of_range(at) }
   from_code(code)
 }
 
 fn from_code(code: [Int]) -> LabeledTree {
+  proved require every node in code { 0 <= node <= code.size }
+
+  claim lists_parents(code, result.parent_of, result.pruning_order)
+  claim every node in 0..=code.size { result.parent_of.count_of(some(node)) == code.count_of(node) }
+
   var child_counts = List.filled(code.size + 1, 0)
-  for parent in code { child_counts[parent] += 1 }
+  for at, parent in code {
+    invariant child_counts.size == code.size + 1 and child_counts.sum() == at
+    invariant every node in 0..=code.size { child_counts[node] == code[..at].count_of(node) }
+
+    child_counts[parent] += 1
+  }
 
   var pruner = Pruner.new(child_counts)
   var parent_of = List<Int?>.filled(code.size + 1, none), pruning_order = List<Int>()
-  for parent in code {
+  for step, parent in code {
+    invariant pruning_order.size == step and parent_of.size == code.size + 1
+    invariant pruner.children_left.size == code.size + 1
+    invariant pruner.children_left.count_of(removed) == step
+    invariant pruner.children_left.sum() == code.size - 2 * step
+    invariant every node in 0..=code.size {
+      if pruning_order.has(node) {
+        pruner.children_left[node] == removed and code[step..].count_of(node) == 0
+      } else {
+        pruner.children_left[node] == code[step..].count_of(node) and parent_of[node] is none
+      }
+    }
+
+    invariant every node in 0..=code.size {
+      parent_of.count_of(some(node)) == code[..step].count_of(node)
+    }
+
+    invariant takes_smallest_unnamed(code, pruning_order)
+    invariant every earlier in 0..step { parent_of[pruning_order[earlier]] == code[earlier] }
+    invariant every entry in parent_of {
+      if entry is some(node) { 0 <= node <= code.size }
+    }
+
+    proof some_node_is_a_leaf(pruner.children_left)
     leaf = pruner.leaf else panic("more nodes are left than numbers of the code")
+    prove is_unnamed(code[step..], pruning_order, leaf)
+    prove every smaller in 0..leaf { not is_unnamed(code[step..], pruning_order, smaller) }
     parent_of[leaf] = parent
     pruning_order.push(leaf)
     pruner.remove_leaf(parent)
   }
 
-  pruning_order.push(pruner.leaf else panic("one node is left"))
+  proof some_node_is_a_leaf(pruner.children_left)
+  root = pruner.leaf else panic("one node is left")
+  prove every node in 0..=code.size { node == root or pruner.children_left[node] == removed }
+  pruning_order.push(root)
+  prove takes_smallest_unnamed(code, pruning_order)
+  prove ends_at_root(parent_of, pruning_order)
+  proof pruning_laws.orders_agree(code, parent_of, pruning_order)
   LabeledTree { parent_of, pruning_order }
 }
 
 // Returns the tree in which each node has this parent, which is none for the root.
 pub fn LabeledTree.from_parents(parents: [Int?]) -> LabeledTree fails BadParents {
+  claim if succeeds { result.parents() == parents }
+
   root = parents.find(none) else fail :no_root
   var child_counts = List.filled(parents.size, 0)
   for node, entry in parents {
+    invariant child_counts.size == parents.size
+    invariant every other in 0..parents.size {
+      child_counts[other] == parents[..node].count_of(some(other))
+    }
+
+    invariant every other in 0..node {
+      other == root or (parents[other] is some(above) and 0 <= above < parents.size)
+    }
+
     if node == root { continue }
     parent = entry else fail :second_root(node)
     if not (0 <= parent < parents.size) { fail :unknown_parent(node) }
@@ -133,9 +215,26 @@ pub fn LabeledTree.from_parents(parents: [Int?]) -> LabeledTree fails BadParents
   }
 
   var pruner = Pruner.new(child_counts), pruning_order = List<Int>()
+  spec var links = parents  // These are the parents of the nodes that are left.
   while pruner.leaf is some(leaf) and parents[leaf] is some(parent) {
+    invariant pruner.children_left.size == parents.size and links.size == parents.size
+    invariant pruner.children_left.count_of(removed) == pruning_order.size
+    invariant not pruning_order.has(root)
+    invariant every node in 0..parents.size {
+      if pruning_order.has(node) {
+        pruner.children_left[node] == removed and links[node] is none
+      } else {
+        pruner.children_left[node] == links.count_of(some(node)) and links[node] == parents[node]
+      }
+    }
+
+    invariant takes_smallest_leaves(parents, pruning_order)
+
+    prove is_leaf(parents, pruning_order, leaf)
+    prove every smaller in 0..leaf { not is_leaf(parents, pruning_order, smaller) }
     pruning_order.push(leaf)
     pruner.remove_leaf(parent)
+    spec links = links.with_item_at(leaf, none)
   }
 
   // The root has lost all its descendants by now, so any other node that's left isn't one.
@@ -143,6 +242,68 @@ pub fn LabeledTree.from_parents(parents: [Int?]) -> LabeledTree fails BadParents
     if node != root and children != removed { fail :cut_off(node) }
   }
 
+  prove every node in 0..parents.size { node == root or pruning_order.has(node) }
+  prove pruning_order.size == parents.size - 1
+  prove is_leaf(parents, pruning_order, root)
   pruning_order.push(root)
   LabeledTree { parent_of: copy parents, pruning_order }
+}
+
+// Returns how many children each node has.
+pub spec fn children_in(parents: [Int?]) -> [Int] {
+  range_list(0, parents.size).map(node => parents.count_of(some(node)))
+}
+
+pub proof fn same_code_means_same_tree(a: LabeledTree, b: LabeledTree) {
+  require a.encode() == b.encode()
+
+  claim a == b
+
+  spec code = a.encode()
+  pruning_laws.orders_agree(code, a.parent_of, a.pruning_order)
+  pruning_laws.orders_agree(code, b.parent_of, b.pruning_order)
+  pruning_laws.code_decides_order(code, a.pruning_order, b.pruning_order, code.size + 1)
+  prove a.pruning_order == b.pruning_order
+  prove every node in 0..a.size() { a.parent_of[node] == b.parent_of[node] } by {
+    prove a.pruning_order.has(node)
+  }
+}
+
+pub proof fn tree_comes_back_from_its_code(tree: LabeledTree) {
+  claim LabeledTree.decode(tree.encode()) == tree
+
+  same_code_means_same_tree(LabeledTree.decode(tree.encode()), tree)
+}
+
+// So different codes give trees that differ in some node's parent, and not just in how they're
+// kept.
+pub proof fn same_parents_mean_same_code(a: LabeledTree, b: LabeledTree) {
+  require a.parents() == b.parents()
+
+  claim a == b and a.encode() == b.encode()
+
+  pruning_laws.parents_decide_order(a.parent_of, a.pruning_order, b.pruning_order, a.size())
+}
+
+// There's one root, and no cycle, as each node's parent comes later in an order of all the nodes.
+pub proof fn parents_lead_to_the_root(tree: LabeledTree, node: Int) {
+  require 0 <= node < tree.size()
+
+  spec order = tree.pruning_order
+
+  claim order.find(node) is some(step) and match tree.parents()[node] {
+    some(parent) => order[step + 1..].has(parent)
+    none => step == order.size - 1
+  }
+
+  if order.find(node) is some(step) and tree.parents()[node] is some(parent) {
+    prove 0 <= parent < tree.size()
+    prove order.has(parent)
+    if order.find(parent) is some(parent_step) {
+      prove is_leaf(tree.parent_of, order[..parent_step], parent)
+      prove order[..parent_step].has(node)
+      prove step < parent_step
+      prove order[step + 1..][parent_step - step - 1] == parent
+    }
+  }
 }

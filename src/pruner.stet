@@ -51,3 +51,11 @@ fn scan(children_left: [Int], from: Int) -> (Int?, Int) {
 
   (none, children_left.size)
 }
+
+// If every node that's left had a child, there would be at least as many children as such nodes.
+pub proof fn some_node_is_a_leaf(children_left: [Int]) {
+  require every children in children_left { children >= removed }
+
+  claim children_left.has(0)
+    or children_left.sum() + 2 * children_left.count_of(removed) >= children_left.size
+}

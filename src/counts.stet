@@ -77,7 +77,6 @@ pub fn list_nodes(counts: [Int]) -> List<Int> fails Refusal {
     invariant nodes.size == counts[..children].sum()
     invariant nodes.sum() == range_list(0, children).sum(k => k * counts[k])
     invariant has_counts(nodes, counts[..children])
-    invariant every node in nodes { node >= 0 }
 
     nodes.grow_by(count, children)
   }

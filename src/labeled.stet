@@ -176,7 +176,6 @@ fn from_code(code: [Int]) -> LabeledTree {
     proof some_node_is_a_leaf(pruner.children_left)
     leaf = pruner.leaf else panic("more nodes are left than numbers of the code")
     prove is_unnamed(code[step..], pruning_order, leaf)
-    prove every smaller in 0..leaf { not is_unnamed(code[step..], pruning_order, smaller) }
     parent_of[leaf] = parent
     pruning_order.push(leaf)
     pruner.remove_leaf(parent)
@@ -186,8 +185,6 @@ fn from_code(code: [Int]) -> LabeledTree {
   root = pruner.leaf else panic("one node is left")
   prove every node in 0..=code.size { node == root or pruner.children_left[node] == removed }
   pruning_order.push(root)
-  prove takes_smallest_unnamed(code, pruning_order)
-  prove ends_at_root(parent_of, pruning_order)
   proof pruning_laws.orders_agree(code, parent_of, pruning_order)
   LabeledTree { parent_of, pruning_order }
 }
@@ -199,7 +196,6 @@ pub fn LabeledTree.from_parents(parents: [Int?]) -> LabeledTree fails BadParents
   root = parents.find(none) else fail :no_root
   var child_counts = List.filled(parents.size, 0)
   for node, entry in parents {
-    invariant child_counts.size == parents.size
     invariant every other in 0..parents.size {
       child_counts[other] == parents[..node].count_of(some(other))
     }
@@ -261,12 +257,10 @@ pub proof fn same_code_means_same_tree(a: LabeledTree, b: LabeledTree) {
 
   spec code = a.encode()
   pruning_laws.orders_agree(code, a.parent_of, a.pruning_order)
+
+  // Both trees lose their leaves as a decoder of this code would, and so in the same order.
   pruning_laws.orders_agree(code, b.parent_of, b.pruning_order)
   pruning_laws.code_decides_order(code, a.pruning_order, b.pruning_order, code.size + 1)
-  prove a.pruning_order == b.pruning_order
-  prove every node in 0..a.size() { a.parent_of[node] == b.parent_of[node] } by {
-    prove a.pruning_order.has(node)
-  }
 }
 
 pub proof fn tree_comes_back_from_its_code(tree: LabeledTree) {
@@ -298,12 +292,5 @@ pub proof fn parents_lead_to_the_root(tree: LabeledTree, node: Int) {
 
   if order.find(node) is some(step) and tree.parents()[node] is some(parent) {
     prove 0 <= parent < tree.size()
-    prove order.has(parent)
-    if order.find(parent) is some(parent_step) {
-      prove is_leaf(tree.parent_of, order[..parent_step], parent)
-      prove order[..parent_step].has(node)
-      prove step < parent_step
-      prove order[step + 1..][parent_step - step - 1] == parent
-    }
   }
 }

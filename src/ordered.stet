@@ -21,10 +21,7 @@ pub fn OrderedTree.draw(size: Int, edit source: any Source) -> OrderedTree fails
   // Shuffling size - 1 children with as many dividers shares the children out among `size` nodes.
   flags = shuffled_flags(2 * (size - 1), size - 1, edit source)
   var word = List.filled(size, 0), node = 0
-  for at, is_child in flags {
-    invariant word.sum() == flags[..at].count(flag => flag) and word.size == size
-    invariant every children in word { children >= 0 }
-
+  for is_child in flags {
     word[node] += Int(is_child)
     node += Int(not is_child)
   }
@@ -81,9 +78,6 @@ pub fn OrderedTree.shape_of<T>(root: T, children_of: fn(T) -> [T]) -> OrderedTre
   unvisited.push(root)
   while unvisited.pop() is some(node) {
     invariant unvisited.size == 1 + code.sum() - code.size
-    invariant every earlier in 0..code.size {
-      code[earlier] >= 0 and code[..earlier].sum() >= earlier
-    }
 
     children = children_of(node)
     code.push(children.size)

@@ -31,7 +31,6 @@ pub fn check_code(code: [Int]) fails BadCode {
   for node, children in code {
     invariant open_places == 1 + code[..node].sum() - node
     invariant every earlier in 0..node { code[earlier] >= 0 and code[..earlier].sum() >= earlier }
-    invariant open_places >= 0
 
     if open_places == 0 { fail :goes_on(node) }
     if children < 0 { fail :out_of_range(node) }

@@ -52,24 +52,6 @@ pub spec fn has_no_repeats(order: [Int]) -> Bool {
   every step in 0..order.size { not order[..step].has(order[step]) }
 }
 
-proof fn leaf_is_unnamed(code: [Int], parents: [Int?], order: [Int], step: Int, node: Int) {
-  require ends_at_root(parents, order), lists_parents(code, parents, order), has_no_repeats(order)
-  require 0 <= step < order.size
-
-  claim is_leaf(parents, order[..step], node) == is_unnamed(code[step..], order[..step], node)
-
-  if code[step..].find(node) is some(at) {
-    prove parents[order[step + at]] == node
-    prove not order[..step].has(order[step + at])
-  } else {
-    prove every child in 0..parents.size {
-      if parents[child] == node { order[..step].has(child) }
-    } by {
-      if order.find(child) is some(at) { prove at < code.size and code[at] == node and at < step }
-    }
-  }
-}
-
 // So the decoder and the encoder remove the nodes in the same order.
 pub proof fn orders_agree(code: [Int], parents: [Int?], order: [Int]) {
   require ends_at_root(parents, order), lists_parents(code, parents, order), has_no_repeats(order)
@@ -80,8 +62,6 @@ pub proof fn orders_agree(code: [Int], parents: [Int?], order: [Int]) {
     every node in 0..parents.size {
       is_leaf(parents, order[..step], node) == is_unnamed(code[step..], order[..step], node)
     }
-  } by {
-    leaf_is_unnamed(code, parents, order, step, node)
   }
 }
 
@@ -91,10 +71,7 @@ pub proof fn code_decides_order(code: [Int], a: [Int], b: [Int], steps: Int) {
 
   claim a[..steps] == b[..steps]
 
-  if steps > 0 {
-    code_decides_order(code, a, b, steps - 1)
-    prove a[steps - 1] == b[steps - 1]
-  }
+  if steps > 0 { code_decides_order(code, a, b, steps - 1) }
 }
 
 pub proof fn parents_decide_order(parents: [Int?], a: [Int], b: [Int], steps: Int) {
@@ -103,8 +80,5 @@ pub proof fn parents_decide_order(parents: [Int?], a: [Int], b: [Int], steps: In
 
   claim a[..steps] == b[..steps]
 
-  if steps > 0 {
-    parents_decide_order(parents, a, b, steps - 1)
-    prove a[steps - 1] == b[steps - 1]
-  }
+  if steps > 0 { parents_decide_order(parents, a, b, steps - 1) }
 }

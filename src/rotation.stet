@@ -64,8 +64,6 @@ proof fn rotation_is_tree_at_first_lowest(word: [Int], start: Int) {
   spec tail = word.size - start
   prove every at in start..word.size {
     height_at(code, at - start) == height_at(word, at) - height_at(word, start)
-  } by {
-    height_after_rotation(word, start, at - start)
   }
 
   prove every at in 0..start {

@@ -129,3 +129,7 @@ fn child_counts(code: [Branches]) -> List<Int> { code.map(node => node.children)
 pub spec fn children_in(code: [Branches]) -> [Int] {
   code.map(node => Int(node.has_left) + Int(node.has_right))
 }
+
+pub proof fn tree_comes_back_from_its_code(tree: BinaryTree) {
+  claim BinaryTree.decode(tree.encode()) == tree
+}

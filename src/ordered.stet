@@ -86,3 +86,7 @@ pub fn OrderedTree.shape_of<T>(root: T, children_of: fn(T) -> [T]) -> OrderedTre
 
   OrderedTree { code }
 }
+
+pub proof fn tree_comes_back_from_its_code(tree: OrderedTree) {
+  claim OrderedTree.decode(tree.encode()) == tree
+}

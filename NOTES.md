@@ -21,3 +21,9 @@
 5. Counts are refused only if no tree has them, or no list could hold it, and I'm told how many
    leaves too many or too few I gave.
 6. A draw never starts again, and no tree is too deep for the package.
+
+## Other rules
+- A refused draw takes nothing from the source.
+- Counts may end with zeros. Empty counts, or all zeros, are one leaf short.
+- If counts have several faults, a negative count is reported first, and then a total above 2^48.
+- A size that's allowed but doesn't fit in memory isn't refused. The program runs out of memory.

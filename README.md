@@ -1,3 +1,112 @@
 # randomtrees
 
-A Stet package that draws random trees of an exact size, each as likely as any other.
+A Stet package that draws random trees of an exact size, for testing. You give it a number of nodes,
+or how many nodes should have each number of children, and every tree that fits is equally likely.
+It takes linear time, with no recursion and no retries, and folds the result into your own type.
+
+Add it with `stet add PATH_TO_THIS_FOLDER local/randomtrees`, and then:
+
+```stet
+import random
+import local/randomtrees { OrderedTree }
+
+data Folder { name: Text, inside: List<Folder> }
+
+fn main() {
+  var rng = random.new(1)
+
+  // Any ordered tree with exactly 100 nodes.
+  shape = OrderedTree.draw(100, edit rng)
+  root = shape.fold<Folder>((node, take inside) => Folder { name: "folder {node}", inside })
+  Console.print("{root.name} holds {root.inside.size} of the other 99")
+
+  // 4 leaves, 1 node with one child, 1 with two and 1 with three.
+  mixed = OrderedTree.draw_with_counts([4, 1, 1, 1], edit rng)
+  Console.print(mixed.fold<Text>((_, children) => "({children.join("")})"))
+
+  // This prints "the counts have 2 leaves too many to form a tree".
+  _ = OrderedTree.draw_with_counts([6, 1, 1, 1], edit rng) catch refusal {
+    Console.print("{refusal}")
+  }
+}
+```
+
+demo/main.stet draws an arithmetic expression, a binary tree and a network. Run it with
+`stet run demo/main.stet`.
+
+## The three kinds
+
+| Kind | Two trees differ by | Its code | `fold` gives your function |
+|-|-|-|-|
+| `OrderedTree` | each node's children, in order | each node's number of children, in preorder | `(node, children)` |
+| `BinaryTree` | the same, and whether an only child is left or right | `:leaf`, `:left`, `:right` or `:both` for each node, in preorder | `(node, left, right)`, where a missing child is none |
+| `LabeledTree` | the root, and the parent of each node from 0 to n - 1 | its Prüfer sequence | `(node, children)`, with the smallest child first |
+
+In the first two, `node` is the position in preorder. A fold builds children before their parent, and
+stops if your function fails.
+
+| Call | What it does |
+|-|-|
+| `draw(size, edit source)` | Draws a tree with `size` nodes, counting the leaves. |
+| `draw_with_counts(counts, edit source)` | Draws a tree in which `counts[k]` nodes have k children. For a binary tree there are three counts. |
+| `tree.size()` | Returns the number of nodes. |
+| `tree.fold<T>(build)` | Builds a `T` from the leaves up. |
+| `tree.encode()`, `decode(code)` | Turn a tree into its code and back. `decode` fails with `BadCode`. |
+| `OrderedTree.shape_of(root, children_of)`, `BinaryTree.shape_of(root, left_of, right_of)` | Return the shape of a tree of your own, which you can then encode. |
+| `LabeledTree.from_parents(parents)`, `tree.parents()`, `tree.edges()` | Turn a list of parents into a labeled tree, and a tree into parents or `(parent, child)` pairs. `from_parents` fails with `BadParents`. |
+
+- **Counts** form a tree if there's one leaf, plus k - 1 more for each inner node with k children.
+  Otherwise a draw fails with a `Refusal`, such as `:leaf_surplus(2)` or `:leaf_shortage(1)`.
+- **A full binary tree** with n forks has the counts `[n + 1, 0, n]`.
+- **For an unrooted labeled tree,** draw by size, and ignore the direction of `edges()`.
+- **A Prüfer sequence** here has n - 1 numbers, and ends with the root. To decode the usual one, of
+  n - 2 numbers from 0 to n - 1, add n - 1 to its end.
+
+## Random numbers
+
+A source is a `random.Rng`, or a type of your own that says how to pick a number below a bound:
+
+```stet
+import local/randomtrees { LabeledTree, Source }
+
+data SystemRandom {}
+
+SystemRandom is Source {
+  fn below(edit self, bound: Int) -> Int { Random.below(bound) }
+}
+
+fn main() {
+  var source = SystemRandom {}
+  Console.print("{LabeledTree.draw(8, edit source).edges()}")
+}
+```
+
+Trees are as fair as the source is. An `Rng` repeats its trees from a seed, but it has only 2^64 seeds,
+so its first draw can't reach every tree of more than about 36 nodes, or 16 if they're labeled.
+
+## What's proved
+
+- A drawn tree of any kind is a tree, and has exactly the size or the counts that you asked for.
+- A draw is refused exactly when the size is less than 1, a count is negative, there would be more
+  than 2^48 nodes, or the leaves don't match the other counts. The check of the counts works out the
+  exact surplus or shortage.
+- `decode` accepts exactly the codes of trees, and `encode` gives the same code back. Decoding a
+  tree's code gives the same tree.
+- A labeled tree's code follows Prüfer's rule, and different codes give different parents.
+- Of the n rotations of a shuffled code, exactly one is a tree, and that's the one that's taken.
+
+The proofs are about calls that return, so they don't cover running out of memory. That a source's
+answer is in range is checked on every call, and a draw panics if it isn't.
+
+## What's only tested
+
+- **That trees are equally likely.** Each draw is given every possible series of answers, for all
+  sizes and counts up to between 4 and 7 nodes, and has to give each tree equally often, from a fixed
+  number of answers. Trees of up to 9 nodes from an `Rng` pass a chi-square test.
+- **That `fold`, `shape_of` and `edges` keep the tree's shape.** They're compared with plain recursive
+  versions and with examples.
+- **That `from_parents` accepts every tree,** which fault it or `decode` names, and that a draw passes
+  its refusal on unchanged.
+- **Depth and speed.** test/large.sh draws, encodes, decodes and folds trees of two million nodes,
+  including a path and a star. In bench/main.stet, drawing ten million nodes took about half a second
+  for an ordered or a binary tree, and one to two seconds for a labeled one.

@@ -1,6 +1,8 @@
 // Binary trees, in which a node may have a left child, a right child, both or neither.
 
-import ./counts { Refusal, check_size, describe_a_tree, has_counts }
+import ./counts {
+  Refusal, check_size, describe_a_tree, has_counts, is_fault_of_counts, is_fault_of_size,
+}
 import ./ordered { OrderedTree }
 import ./preorder { BadCode, is_tree_code }
 import ./rotation { root_position }
@@ -30,6 +32,10 @@ BinaryTree is Equal
 // Draws one of the binary trees that have `size` nodes, counting the leaves.
 pub fn BinaryTree.draw(size: Int, edit source: any Source) -> BinaryTree fails Refusal {
   claim succeeds == (1 <= size <= 1 << 48)
+  claim if fails refusal {
+    is_fault_of_size(refusal, size) and identical(source, old source)
+  }
+
   claim if succeeds { result.size() == size }
 
   check_size(size)
@@ -53,6 +59,10 @@ pub fn BinaryTree.draw(size: Int, edit source: any Source) -> BinaryTree fails R
 pub fn BinaryTree.draw_with_counts(counts: [Int; 3], edit source: any Source) -> BinaryTree
     fails Refusal {
   claim succeeds == describe_a_tree(counts)
+  claim if fails refusal {
+    is_fault_of_counts(refusal, counts) and identical(source, old source)
+  }
+
   claim if succeeds { has_counts(children_in(result.encode()), counts) }
   claim if succeeds { result.size() == counts.sum() }
 

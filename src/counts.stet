@@ -34,6 +34,7 @@ fn leaves_text(amount: i128) -> Text {
 
 pub fn check_size(size: Int) fails Refusal {
   claim succeeds == (1 <= size <= 1 << 48)
+  claim if fails refusal { is_fault_of_size(refusal, size) }
 
   if size < 1 { fail :too_few_nodes(size) }
   if size > max_nodes { fail :too_many_nodes }
@@ -48,6 +49,7 @@ pub fn check_counts(counts: [Int]) -> Int fails Refusal {
   claim if succeeds { result == counts.sum() and result >= 1 }
   claim if is_countable and surplus > 0 { fails :leaf_surplus(amount) and amount == surplus }
   claim if is_countable and surplus < 0 { fails :leaf_shortage(amount) and amount == -surplus }
+  claim if fails refusal { is_fault_of_counts(refusal, counts) }
 
   if counts.find_where(count => count < 0) is some(children) { fail :negative_count(children) }
 
@@ -68,6 +70,7 @@ pub fn check_counts(counts: [Int]) -> Int fails Refusal {
 // Returns each node's number of children, from the fewest to the most.
 pub fn list_nodes(counts: [Int]) -> List<Int> fails Refusal {
   claim succeeds == describe_a_tree(counts)
+  claim if fails refusal { is_fault_of_counts(refusal, counts) }
   claim if succeeds { has_counts(result, counts) and is_balanced(result) }
   claim if succeeds { result.size == counts.sum() }
 
@@ -95,9 +98,78 @@ pub spec fn describe_a_tree(counts: [Int]) -> Bool {
   counts.all(count => count >= 0) and counts.sum() <= 1 << 48 and spare_nodes(counts) == 0
 }
 
+pub spec fn is_fault_of_size(refusal: Refusal, size: Int) -> Bool {
+  if size < 1 {
+    refusal is :too_few_nodes(given) and given == size
+  } else {
+    refusal is :too_many_nodes
+  }
+}
+
+// `refusal` names the first thing that's wrong with `counts`, and by exactly how much.
+pub spec fn is_fault_of_counts(refusal: Refusal, counts: [Int]) -> Bool {
+  if counts.find_where(count => count < 0) is some(first) {
+    refusal is :negative_count(children) and children == first
+  } else if counts.sum() > 1 << 48 {
+    refusal is :too_many_nodes
+  } else if spare_nodes(counts) > 0 {
+    refusal is :leaf_surplus(amount) and amount == spare_nodes(counts)
+  } else {
+    refusal is :leaf_shortage(amount) and amount == -spare_nodes(counts)
+  }
+}
+
 // Every node but the root is a child, so this is 0 for the counts of a tree.
 pub spec fn spare_nodes(counts: [Int]) -> Int { counts.sum() - 1 - total_children(counts) }
 
 pub spec fn total_children(counts: [Int]) -> Int {
   range_list(0, counts.size).sum(children => children * counts[children])
+}
+
+// Nobody is refused the counts of a tree that exists. `child_counts` has the number of children of
+// each of its nodes, in any order.
+pub proof fn counts_of_a_tree_are_accepted(child_counts: [Int], counts: [Int]) {
+  require is_balanced(child_counts), has_counts(child_counts, counts)
+  require child_counts.size <= max_nodes, counts.size <= max_nodes
+
+  claim describe_a_tree(counts)
+
+  counts_add_up(child_counts, counts, counts.size)
+  prove every children in 0..counts.size { counts[children] == child_counts.count_of(children) }
+  prove every children in child_counts { 0 <= children < counts.size } by {
+    prove children <= child_counts.sum()
+    count_of_positive(child_counts, children)
+  }
+}
+
+proof fn counts_add_up(child_counts: [Int], counts: [Int], limit: Int) {
+  require has_counts(child_counts, counts), 0 <= limit <= counts.size <= max_nodes
+
+  claim counts[..limit].sum() == child_counts.count(children => 0 <= children < limit)
+  claim range_list(0, limit).sum(children => children * counts[children])
+    == sum_below(child_counts, limit)
+
+  if limit > 0 {
+    counts_add_up(child_counts, counts, limit - 1)
+    prove counts[limit - 1] == child_counts.count_of(limit - 1)
+    raising_a_limit_adds(child_counts, limit - 1)
+  }
+}
+
+proof fn raising_a_limit_adds(child_counts: [Int], limit: Int) {
+  require limit >= 0
+
+  claim sum_below(child_counts, limit + 1)
+    == sum_below(child_counts, limit) + limit * child_counts.count_of(limit)
+}
+
+spec fn sum_below(child_counts: [Int], limit: Int) -> Int {
+  child_counts.sum(children => if 0 <= children < limit { children } else { 0 })
+}
+
+// Taking away a surplus of leaves, or making up a shortage, leaves nothing over.
+pub proof fn changing_the_leaves_mends_counts(counts: [Int]) {
+  require counts.size >= 1
+
+  claim spare_nodes(counts.with_item_at(0, counts[0] - spare_nodes(counts))) == 0
 }

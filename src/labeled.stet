@@ -1,7 +1,10 @@
 // Labeled trees, whose n nodes are numbered from 0 to n - 1. Any node may be the root, and a node's
 // children have no order.
 
-import ./counts { Refusal, check_size, describe_a_tree, has_counts, list_nodes }
+import ./counts {
+  Refusal, check_size, describe_a_tree, has_counts, is_fault_of_counts, is_fault_of_size,
+  list_nodes,
+}
 import ./preorder { BadCode }
 import ./pruner { Pruner, removed, some_node_is_a_leaf }
 import ./pruning_laws {
@@ -38,6 +41,10 @@ BadParents is Shown {
 // Draws one of the labeled trees that have `size` nodes.
 pub fn LabeledTree.draw(size: Int, edit source: any Source) -> LabeledTree fails Refusal {
   claim succeeds == (1 <= size <= 1 << 48)
+  claim if fails refusal {
+    is_fault_of_size(refusal, size) and identical(source, old source)
+  }
+
   claim if succeeds { result.size() == size }
 
   check_size(size)
@@ -50,6 +57,10 @@ pub fn LabeledTree.draw(size: Int, edit source: any Source) -> LabeledTree fails
 pub fn LabeledTree.draw_with_counts(counts: [Int], edit source: any Source) -> LabeledTree
     fails Refusal {
   claim succeeds == describe_a_tree(counts)
+  claim if fails refusal {
+    is_fault_of_counts(refusal, counts) and identical(source, old source)
+  }
+
   claim if succeeds { has_counts(children_in(result.parents()), counts) }
   claim if succeeds { result.size() == counts.sum() }
 

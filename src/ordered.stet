@@ -1,6 +1,9 @@
 // Ordered trees, in which a node has any number of children and their order matters.
 
-import ./counts { Refusal, check_size, describe_a_tree, has_counts, list_nodes }
+import ./counts {
+  Refusal, check_size, describe_a_tree, has_counts, is_fault_of_counts, is_fault_of_size,
+  list_nodes,
+}
 import ./preorder { BadCode, is_tree_code }
 import ./rotation { is_balanced, root_position }
 import ./source { Source, shuffle, shuffled_flags }
@@ -14,6 +17,10 @@ OrderedTree is Equal
 // Draws one of the ordered trees that have `size` nodes.
 pub fn OrderedTree.draw(size: Int, edit source: any Source) -> OrderedTree fails Refusal {
   claim succeeds == (1 <= size <= 1 << 48)
+  claim if fails refusal {
+    is_fault_of_size(refusal, size) and identical(source, old source)
+  }
+
   claim if succeeds { result.size() == size }
 
   check_size(size)
@@ -33,6 +40,10 @@ pub fn OrderedTree.draw(size: Int, edit source: any Source) -> OrderedTree fails
 pub fn OrderedTree.draw_with_counts(counts: [Int], edit source: any Source) -> OrderedTree
     fails Refusal {
   claim succeeds == describe_a_tree(counts)
+  claim if fails refusal {
+    is_fault_of_counts(refusal, counts) and identical(source, old source)
+  }
+
   claim if succeeds {
     has_counts(result.encode(), counts) and result.size() == counts.sum()
   }

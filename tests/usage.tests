@@ -1,6 +1,6 @@
 // These tests see only what the package's users do.
 import random
-import randomtrees { BinaryTree, LabeledTree, OrderedTree, Source }
+import randomtrees { BinaryTree, LabeledTree, OrderedTree, Refusal, Source }
 
 // Draws 100 times for each tree, and applies Pearson's test. The limit is five standard deviations.
 fn expect_even<T: Key + Copy + Owned>(trees: Int, draw: fn(edit random.Rng) -> T) {
@@ -56,6 +56,19 @@ test "a source of your own draws trees" {
   expect OrderedTree.draw(20, edit source).size() == 20
   expect BinaryTree.draw(20, edit source).size() == 20
   expect LabeledTree.draw(20, edit source).size() == 20
+}
+
+test "each kind of draw states the surplus or shortage" (only_children: u8, forks: u8, leaves: u8) {
+  counts = [Int(leaves), Int(only_children), Int(forks)]
+  surplus = Int(leaves) - (Int(forks) + 1)
+  if surplus == 0 { return }
+
+  var rng = random.new(1), untouched = random.new(1)
+  refusal: Refusal = if surplus > 0 { :leaf_surplus(surplus) } else { :leaf_shortage(-surplus) }
+  expect OrderedTree.draw_with_counts(counts, edit rng) fails given and given == refusal
+  expect BinaryTree.draw_with_counts(counts, edit rng) fails given and given == refusal
+  expect LabeledTree.draw_with_counts(counts, edit rng) fails given and given == refusal
+  expect rng.next() == untouched.next()
 }
 
 // It can't be copied, so a fold has to move it.

@@ -26,6 +26,14 @@ test "an Rng shuffles as it does by itself" (seed: Int, items: List<Int>) {
   expect ours == theirs
 }
 
+test "an Rng answers as it does by itself, however large the bound" (seed: Int, shortfall: u8) {
+  var ours = random.new(seed), theirs = random.new(seed)
+  for bits in 8..=50 {
+    bound = (1 << bits) - Int(shortfall)
+    expect choose(edit ours, bound) == theirs.below(bound)
+  }
+}
+
 data Stuck { answer: Int }
 
 Stuck is Source {

@@ -1,15 +1,46 @@
-// A generic function is proved for the types that it's given. These calls give each draw a source
-// that keeps a log, without which the claims about its answers would say nothing.
+// Proves that every tree is equally likely, in two steps for each kind of draw.
+//
+// The first step is the real draw. It asks its source for a series of numbers whose bounds depend
+// only on the request, and returns the tree that a spec function makes of the answers. The draws'
+// own claims say that of any source that keeps a log. A generic function is only proved for the
+// types that it's given, so the calls here are what stop those claims from being empty.
+//
+// The second step counts series. Any two trees that fit the request come from the same number of
+// them, which isn't 0. A fair source gives each series equally often, and so each tree too.
 
-import ./src/shuffle_laws { shuffle_bounds, shuffled, sorted_flags }
-import ./src/source { Logged, Source, answers_between, shuffled_flags, was_asked }
+import ./src/counts { counts_of_a_tree_are_accepted, has_counts, Refusal }
+import ./src/ordered { OrderedTree }
+import ./src/ordered_laws
+import ./src/series { ways }
+import ./src/shuffle_laws { shuffle_bounds }
+import ./src/source { Logged, Source, answers_between, was_asked }
 
-pub fn logged_flags<S: Source>(size: Int, set: Int, edit logged: Logged<S>) -> List<Bool> {
-  require 0 <= set <= size
+pub fn ordered_by_counts<S: Source>(counts: [Int], edit logged: Logged<S>) -> OrderedTree
+    fails Refusal {
   spec before = (old logged).proof_log()
 
-  claim was_asked(before, logged.proof_log(), shuffle_bounds(size))
-  claim result == shuffled(sorted_flags(size, set), answers_between(before, logged.proof_log()))
+  claim if succeeds {
+    was_asked(before, logged.proof_log(), shuffle_bounds(counts.sum()))
+      and result.encode()
+        == ordered_laws.code_by_counts(counts, answers_between(before, logged.proof_log()))
+  }
 
-  shuffled_flags(size, set, edit logged)
+  OrderedTree.draw_with_counts(counts, edit logged)
+}
+
+pub proof fn ordered_by_counts_is_fair(counts: List<Int>, a: OrderedTree, b: OrderedTree) {
+  require has_counts(a.encode(), counts), has_counts(b.encode(), counts), counts.size <= 1 << 48
+
+  spec bounds = shuffle_bounds(counts.sum())
+  spec a_code = a.encode()
+  spec b_code = b.encode()
+
+  claim ways(bounds, answers => ordered_laws.code_by_counts(counts, answers) == a_code)
+    == ways(bounds, answers => ordered_laws.code_by_counts(counts, answers) == b_code)
+    > 0
+
+  counts_of_a_tree_are_accepted(a_code, counts)
+  counts_of_a_tree_are_accepted(b_code, counts)
+  ordered_laws.ways_by_counts(counts, a_code)
+  ordered_laws.ways_by_counts(counts, b_code)
 }

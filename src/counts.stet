@@ -72,7 +72,7 @@ pub fn list_nodes(counts: [Int]) -> List<Int> fails Refusal {
   claim succeeds == describe_a_tree(counts)
   claim if fails refusal { is_fault_of_counts(refusal, counts) }
   claim if succeeds { has_counts(result, counts) and is_balanced(result) }
-  claim if succeeds { result.size == counts.sum() }
+  claim if succeeds { result.size == counts.sum() and result == expanded(counts) }
 
   var nodes = List<Int>()
   nodes.reserve_exact(check_counts(counts))
@@ -80,6 +80,7 @@ pub fn list_nodes(counts: [Int]) -> List<Int> fails Refusal {
     invariant nodes.size == counts[..children].sum()
     invariant nodes.sum() == range_list(0, children).sum(k => k * counts[k])
     invariant has_counts(nodes, counts[..children])
+    invariant nodes == expanded(counts[..children])
 
     nodes.grow_by(count, children)
   }
@@ -91,6 +92,34 @@ pub fn list_nodes(counts: [Int]) -> List<Int> fails Refusal {
 pub spec fn has_counts(child_counts: [Int], counts: [Int]) -> Bool {
   every children: Int {
     child_counts.count_of(children) == (counts.get(children) else 0)
+  }
+}
+
+// Returns each number k, `counts[k]` times over, from the smallest to the largest.
+pub spec fn expanded(counts: [Int]) -> [Int] {
+  claim every number in result { 0 <= number < counts.size }
+
+  last = counts.last() else return []
+  expanded(counts[..counts.size - 1]) + range_list(0, last).map(_ => counts.size - 1)
+}
+
+pub proof fn expanded_has_counts(counts: [Int], number: Int) {
+  claim expanded(counts).count_of(number) == max(counts.get(number) else 0, 0)
+
+  if counts.size > 0 { expanded_has_counts(counts[..counts.size - 1], number) }
+}
+
+// Any list with these counts is some order of the one that `expanded` returns.
+pub proof fn counts_decide_items(items: [Int], counts: [Int]) {
+  require has_counts(items, counts), counts.size <= max_nodes
+  require every item in items { 0 <= item <= max_nodes }
+
+  claim is_permutation(items, expanded(counts))
+
+  prove every number in items + expanded(counts) {
+    items.count_of(number) == expanded(counts).count_of(number)
+  } by {
+    expanded_has_counts(counts, number)
   }
 }
 
@@ -132,7 +161,7 @@ pub proof fn counts_of_a_tree_are_accepted(child_counts: [Int], counts: [Int]) {
   require is_balanced(child_counts), has_counts(child_counts, counts)
   require child_counts.size <= max_nodes, counts.size <= max_nodes
 
-  claim describe_a_tree(counts)
+  claim describe_a_tree(counts) and counts.sum() == child_counts.size
 
   counts_add_up(child_counts, counts, counts.size)
   prove every children in 0..counts.size { counts[children] == child_counts.count_of(children) }

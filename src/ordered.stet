@@ -4,9 +4,11 @@ import ./counts {
   Refusal, check_size, describe_a_tree, has_counts, is_fault_of_counts, is_fault_of_size,
   list_nodes,
 }
+import ./ordered_laws { code_by_counts, tree_code_from }
 import ./preorder { BadCode, is_tree_code }
 import ./rotation { is_balanced, root_position }
-import ./source { Source, shuffle, shuffled_flags }
+import ./shuffle_laws { shuffle_bounds }
+import ./source { Source, answers_between, shuffle, shuffled_flags, was_asked }
 
 // The nodes are numbered from 0 in preorder, so the root is 0.
 pub type OrderedTree { code: List<Int> }
@@ -39,6 +41,8 @@ pub fn OrderedTree.draw(size: Int, edit source: any Source) -> OrderedTree fails
 // Draws one of the ordered trees in which `counts[k]` nodes have k children.
 pub fn OrderedTree.draw_with_counts(counts: [Int], edit source: any Source) -> OrderedTree
     fails Refusal {
+  spec before = (old source).proof_log()
+
   claim succeeds == describe_a_tree(counts)
   claim if fails refusal {
     is_fault_of_counts(refusal, counts) and identical(source, old source)
@@ -46,6 +50,11 @@ pub fn OrderedTree.draw_with_counts(counts: [Int], edit source: any Source) -> O
 
   claim if succeeds {
     has_counts(result.encode(), counts) and result.size() == counts.sum()
+  }
+
+  claim if succeeds and before is not none {
+    was_asked(before, source.proof_log(), shuffle_bounds(counts.sum()))
+      and result.encode() == code_by_counts(counts, answers_between(before, source.proof_log()))
   }
 
   var word = list_nodes(counts)
@@ -57,6 +66,7 @@ fn rotate_into_tree(take word: List<Int>) -> OrderedTree {
   proved require is_balanced(word)
 
   claim is_permutation(result.code, old word)
+  claim result.code == tree_code_from(old word)
 
   word.rotate_left(root_position(word))
   OrderedTree { code: word }

@@ -4,6 +4,7 @@
 // lemma. So each tree comes from exactly n lists, and a fair list gives a fair tree.
 
 import ./preorder { is_tree_code }
+import ./series { all_series, groups_add_up, ways }
 
 // Returns the position that has to come first for `word` to be a tree's code.
 pub fn root_position(word: [Int]) -> Int {
@@ -11,6 +12,7 @@ pub fn root_position(word: [Int]) -> Int {
 
   claim 0 <= result < word.size
   claim every start in 0..word.size { is_tree_code(rotated(word, start)) == (start == result) }
+  claim result == root_in(word)
 
   var root = 0, lowest = 0, height = 0
   for at, children in word {
@@ -28,6 +30,7 @@ pub fn root_position(word: [Int]) -> Int {
     rotation_is_tree_at_first_lowest(word, start)
   }
 
+  proof only_one_rotation_is_a_tree(word, root)
   root
 }
 
@@ -36,10 +39,17 @@ pub spec fn is_balanced(word: [Int]) -> Bool {
   (every children in word { children >= 0 }) and word.sum() == word.size - 1
 }
 
-pub spec fn rotated(word: [Int], start: Int) -> [Int] {
-  require 0 <= start <= word.size
+pub spec fn rotated<T: Exact>(word: [T], start: Int) -> [T] {
+  if 0 <= start <= word.size { word[start..] + word[..start] } else { word }
+}
 
-  word[start..] + word[..start]
+// Returns the first position from which `word` reads as a tree's code.
+pub spec fn root_in(word: [Int]) -> Int {
+  opaque
+
+  claim word.size == 0 or 0 <= result < word.size
+
+  range_list(0, word.size).find_where(start => is_tree_code(rotated(word, start))) else 0
 }
 
 // How many more children than nodes come before `at`.
@@ -90,4 +100,85 @@ proof fn height_after_rotation(word: [Int], start: Int, node: Int) {
     } else {
       height_at(word, start + node - word.size) - 1
     }
+}
+
+proof fn only_one_rotation_is_a_tree(word: [Int], root: Int) {
+  require is_balanced(word), 0 <= root < word.size, is_tree_code(rotated(word, root))
+
+  claim root_in(word) == root
+
+  rotation_is_tree_at_first_lowest(word, root)
+  prove every start in 0..root { not is_tree_code(rotated(word, start)) } by {
+    rotation_is_tree_at_first_lowest(word, start)
+  }
+
+  unfold root_in(word)
+}
+
+// Returns the word that has `code` from position `root` on, and then round from its start.
+pub spec fn with_root_at<T: Exact>(code: [T], root: Int) -> [T] {
+  claim is_permutation(result, code)
+
+  rotated(code, code.size - root)
+}
+
+pub proof fn root_is_found(code: [Int], root: Int) {
+  require is_tree_code(code), 0 <= root < code.size
+
+  claim root_in(with_root_at(code, root)) == root
+
+  rotation_is_undone(with_root_at(code, root), code, root)
+  only_one_rotation_is_a_tree(with_root_at(code, root), root)
+}
+
+proof fn rotation_is_undone<T: Exact>(word: [T], code: [T], root: Int) {
+  require 0 <= root < code.size
+
+  claim (word.size == code.size and rotated(word, root) == code)
+    == (word == with_root_at(code, root))
+}
+
+// If each of the n rotations of a code comes from `each` series, its tree comes from n times that.
+pub proof fn rotations_add_up<T: Exact>(
+  bounds: [Int],
+  word_from: fn([Int]) -> [T],
+  root_of: fn([T]) -> Int,
+  code: [T],
+  each: Int,
+) {
+  require every answers in all_series(bounds) {
+    word_from(answers).size == code.size and 0 <= root_of(word_from(answers)) < code.size
+  }
+
+  require every root in 0..code.size {
+    root_of(with_root_at(code, root)) == root
+      and ways(bounds, answers => word_from(answers) == with_root_at(code, root)) == each
+  }
+
+  claim ways(bounds, answers => rotated(word_from(answers), root_of(word_from(answers))) == code)
+    == code.size * each
+
+  prove every root in 0..code.size {
+    ways(
+      bounds,
+      answers => rotated(word_from(answers), root_of(word_from(answers))) == code
+        and root_of(word_from(answers)) == root,
+    ) == each
+  } by {
+    prove every answers in all_series(bounds) {
+      (rotated(word_from(answers), root_of(word_from(answers))) == code
+          and root_of(word_from(answers)) == root)
+        == (word_from(answers) == with_root_at(code, root))
+    } by {
+      rotation_is_undone(word_from(answers), code, root)
+    }
+  }
+
+  groups_add_up(
+    bounds,
+    answers => rotated(word_from(answers), root_of(word_from(answers))) == code,
+    answers => root_of(word_from(answers)),
+    code.size,
+    each,
+  )
 }

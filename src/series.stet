@@ -102,6 +102,41 @@ pub proof fn later_answers_multiply(
   count_pairs(all_series(bounds), all_series(later_bounds), passes, may_pass, factor)
 }
 
+// The series that pass fall into `groups` groups, each of which has `each` of them.
+pub proof fn groups_add_up(
+  bounds: [Int],
+  passes: fn([Int]) -> Bool,
+  group_of: fn([Int]) -> Int,
+  groups: Int,
+  each: Int,
+) {
+  require groups >= 0
+  require every group in 0..groups {
+    ways(bounds, answers => passes(answers) and group_of(answers) == group) == each
+  }
+
+  claim ways(bounds, answers => passes(answers) and 0 <= group_of(answers) < groups)
+    == groups * each
+
+  if groups > 0 {
+    groups_add_up(bounds, passes, group_of, groups - 1, each)
+    last_group_adds(all_series(bounds), passes, group_of, groups - 1)
+  }
+}
+
+proof fn last_group_adds(
+  series: [[Int]],
+  passes: fn([Int]) -> Bool,
+  group_of: fn([Int]) -> Int,
+  last: Int,
+) {
+  require last >= 0
+
+  claim series.count(answers => passes(answers) and 0 <= group_of(answers) < last + 1)
+    == series.count(answers => passes(answers) and 0 <= group_of(answers) < last)
+      + series.count(answers => passes(answers) and group_of(answers) == last)
+}
+
 proof fn count_pairs(
   starts: [[Int]],
   ends: [[Int]],

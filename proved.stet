@@ -15,6 +15,33 @@ import ./src/series { ways }
 import ./src/shuffle_laws { shuffle_bounds }
 import ./src/source { Logged, Source, answers_between, was_asked }
 
+pub fn ordered_by_size<S: Source>(size: Int, edit logged: Logged<S>) -> OrderedTree fails Refusal {
+  spec before = (old logged).proof_log()
+
+  claim if succeeds {
+    was_asked(before, logged.proof_log(), shuffle_bounds(2 * (size - 1)))
+      and result.encode()
+        == ordered_laws.code_by_size(size, answers_between(before, logged.proof_log()))
+  }
+
+  OrderedTree.draw(size, edit logged)
+}
+
+pub proof fn ordered_by_size_is_fair(size: Int, a: OrderedTree, b: OrderedTree) {
+  require a.size() == size, b.size() == size
+
+  spec bounds = shuffle_bounds(2 * (size - 1))
+  spec a_code = a.encode()
+  spec b_code = b.encode()
+
+  claim ways(bounds, answers => ordered_laws.code_by_size(size, answers) == a_code)
+    == ways(bounds, answers => ordered_laws.code_by_size(size, answers) == b_code)
+    > 0
+
+  ordered_laws.ways_by_size(size, a_code)
+  ordered_laws.ways_by_size(size, b_code)
+}
+
 pub fn ordered_by_counts<S: Source>(counts: [Int], edit logged: Logged<S>) -> OrderedTree
     fails Refusal {
   spec before = (old logged).proof_log()

@@ -4,7 +4,7 @@ import ./counts {
   Refusal, check_size, describe_a_tree, has_counts, is_fault_of_counts, is_fault_of_size,
   list_nodes,
 }
-import ./ordered_laws { code_by_counts, tree_code_from }
+import ./ordered_laws { code_by_counts, code_by_size, one_more_flag, shared_out, tree_code_from }
 import ./preorder { BadCode, is_tree_code }
 import ./rotation { is_balanced, root_position }
 import ./shuffle_laws { shuffle_bounds }
@@ -18,19 +18,30 @@ OrderedTree is Equal
 
 // Draws one of the ordered trees that have `size` nodes.
 pub fn OrderedTree.draw(size: Int, edit source: any Source) -> OrderedTree fails Refusal {
+  spec before = (old source).proof_log()
+
   claim succeeds == (1 <= size <= 1 << 48)
   claim if fails refusal {
     is_fault_of_size(refusal, size) and identical(source, old source)
   }
 
   claim if succeeds { result.size() == size }
+  claim if succeeds and before is not none {
+    was_asked(before, source.proof_log(), shuffle_bounds(2 * (size - 1)))
+      and result.encode() == code_by_size(size, answers_between(before, source.proof_log()))
+  }
 
   check_size(size)
 
   // Shuffling size - 1 children with as many dividers shares the children out among `size` nodes.
   flags = shuffled_flags(2 * (size - 1), size - 1, edit source)
   var word = List.filled(size, 0), node = 0
-  for is_child in flags {
+  for at, is_child in flags {
+    invariant word.size == size and node == flags[..at].count(flag => not flag) and node < size
+    invariant word[..node + 1] == shared_out(flags[..at])
+    invariant every later in node + 1..size { word[later] == 0 }
+
+    proof one_more_flag(flags, at, word)
     word[node] += Int(is_child)
     node += Int(not is_child)
   }

@@ -2,11 +2,48 @@
 
 import ./counts { counts_decide_items, expanded, has_counts, max_nodes }
 import ./preorder { is_tree_code }
-import ./rotation { root_in, root_is_found, rotated, rotations_add_up, with_root_at }
-import ./series { ways }
-import ./shuffle_laws { orders_are_equally_likely, shuffle_bounds, shuffled, symmetries }
+import ./rotation { is_balanced, root_in, root_is_found, rotated, rotations_add_up, with_root_at }
+import ./series { all_series, ways }
+import ./shuffle_laws {
+  flags_are_equally_likely, orders_are_equally_likely, shuffle_bounds, shuffled, sorted_flags,
+  sorted_flags_are_set, symmetries,
+}
 
 pub spec fn tree_code_from(word: [Int]) -> [Int] { rotated(word, root_in(word)) }
+
+pub spec fn code_by_size(size: Int, answers: [Int]) -> [Int] {
+  tree_code_from(shared_out(shuffled(sorted_flags(2 * (size - 1), size - 1), answers)))
+}
+
+// Returns how many set flags there are in each of the stretches that the clear ones divide.
+pub spec fn shared_out(flags: [Bool]) -> [Int] {
+  claim result.size == 1 + flags.count(flag => not flag)
+    and result.sum() == flags.count(flag => flag)
+  claim every share in result { share >= 0 }
+
+  is_child = flags.last() else return [0]
+  shares = shared_out(flags[..flags.size - 1])
+  if is_child {
+    shares.with_item_at(shares.size - 1, shares[shares.size - 1] + 1)
+  } else {
+    shares + [0]
+  }
+}
+
+// `word` has the shares so far, and then zeros.
+pub proof fn one_more_flag(flags: [Bool], at: Int, word: [Int]) {
+  spec node = flags[..at].count(flag => not flag)
+
+  require 0 <= at < flags.size, node < word.size, word[..node + 1] == shared_out(flags[..at])
+
+  claim if flags[at] {
+    shared_out(flags[..at + 1]) == word.with_item_at(node, word[node] + 1)[..node + 1]
+  } else {
+    shared_out(flags[..at + 1]) == word[..node + 1] + [0]
+  }
+
+  prove flags[..at + 1][..at] == flags[..at]
+}
 
 pub spec fn code_by_counts(counts: [Int], answers: [Int]) -> [Int] {
   tree_code_from(shuffled(expanded(counts), answers))
@@ -42,4 +79,83 @@ pub proof fn ways_by_counts(counts: [Int], code: [Int]) {
     code,
     symmetries(nodes),
   )
+}
+
+// The number of series that give a tree depends only on its size.
+pub proof fn ways_by_size(size: Int, code: [Int]) {
+  require is_tree_code(code), code.size == size
+
+  spec sorted = sorted_flags(2 * (size - 1), size - 1)
+  spec bounds = shuffle_bounds(2 * (size - 1))
+
+  claim ways(bounds, answers => code_by_size(size, answers) == code) == size * symmetries(sorted)
+
+  sorted_flags_are_set(2 * (size - 1), size - 1)
+  prove every root in 0..size {
+    root_in(with_root_at(code, root)) == root
+      and ways(bounds, answers => shared_out(shuffled(sorted, answers)) == with_root_at(code, root))
+        == symmetries(sorted)
+  } by {
+    root_is_found(code, root)
+    ways_to_share_out(size, with_root_at(code, root))
+  }
+
+  rotations_add_up(
+    bounds,
+    answers => shared_out(shuffled(sorted, answers)),
+    word => root_in(word),
+    code,
+    symmetries(sorted),
+  )
+}
+
+proof fn ways_to_share_out(size: Int, word: [Int]) {
+  require is_balanced(word), word.size == size
+
+  spec sorted = sorted_flags(2 * (size - 1), size - 1)
+  spec bounds = shuffle_bounds(2 * (size - 1))
+
+  claim ways(bounds, answers => shared_out(shuffled(sorted, answers)) == word) == symmetries(sorted)
+
+  spec flags = flags_for(word)
+  flags_give_their_shares(word)
+  prove flags.size == 2 * (size - 1)
+  flags_are_equally_likely(flags, size - 1)
+  prove every answers in all_series(bounds) {
+    (shared_out(shuffled(sorted, answers)) == word) == (shuffled(sorted, answers) == flags)
+  } by {
+    shares_give_their_flags(shuffled(sorted, answers))
+  }
+}
+
+// This undoes `shared_out`.
+spec fn flags_for(shares: [Int]) -> [Bool] {
+  decreases (shares.size, max(shares.last() else 0, 0))
+
+  last = shares.last() else return []
+  if last > 0 {
+    return flags_for(shares.with_item_at(shares.size - 1, last - 1)) + [true]
+  }
+
+  if shares.size == 1 { [] } else { flags_for(shares[..shares.size - 1]) + [false] }
+}
+
+proof fn flags_give_their_shares(shares: [Int]) {
+  require shares.size >= 1, every share in shares { share >= 0 }
+  decreases (shares.size, max(shares.last() else 0, 0))
+
+  claim shared_out(flags_for(shares)) == shares
+
+  spec last = shares.size - 1
+  if shares[last] > 0 {
+    flags_give_their_shares(shares.with_item_at(last, shares[last] - 1))
+  } else if last > 0 {
+    flags_give_their_shares(shares[..last])
+  }
+}
+
+proof fn shares_give_their_flags(flags: [Bool]) {
+  claim flags_for(shared_out(flags)) == flags
+
+  if flags.size > 0 { shares_give_their_flags(flags[..flags.size - 1]) }
 }

@@ -8,6 +8,8 @@
 // The second step counts series. Any two trees that fit the request come from the same number of
 // them, which isn't 0. A fair source gives each series equally often, and so each tree too.
 
+import ./src/binary { BinaryTree }
+import ./src/binary_laws
 import ./src/counts { counts_of_a_tree_are_accepted, has_counts, Refusal }
 import ./src/ordered { OrderedTree }
 import ./src/ordered_laws
@@ -70,4 +72,62 @@ pub proof fn ordered_by_counts_is_fair(counts: List<Int>, a: OrderedTree, b: Ord
   counts_of_a_tree_are_accepted(b_code, counts)
   ordered_laws.ways_by_counts(counts, a_code)
   ordered_laws.ways_by_counts(counts, b_code)
+}
+
+pub fn binary_by_size<S: Source>(size: Int, edit logged: Logged<S>) -> BinaryTree fails Refusal {
+  spec before = (old logged).proof_log()
+
+  claim if succeeds {
+    was_asked(before, logged.proof_log(), shuffle_bounds(2 * size))
+      and result.encode()
+        == binary_laws.code_by_size(size, answers_between(before, logged.proof_log()))
+  }
+
+  BinaryTree.draw(size, edit logged)
+}
+
+pub proof fn binary_by_size_is_fair(size: Int, a: BinaryTree, b: BinaryTree) {
+  require a.size() == size, b.size() == size
+
+  spec bounds = shuffle_bounds(2 * size)
+  spec a_code = a.encode()
+  spec b_code = b.encode()
+
+  claim ways(bounds, answers => binary_laws.code_by_size(size, answers) == a_code)
+    == ways(bounds, answers => binary_laws.code_by_size(size, answers) == b_code)
+    > 0
+
+  binary_laws.ways_by_size(size, a_code)
+  binary_laws.ways_by_size(size, b_code)
+}
+
+pub fn binary_by_counts<S: Source>(counts: [Int; 3], edit logged: Logged<S>) -> BinaryTree
+    fails Refusal {
+  spec before = (old logged).proof_log()
+
+  claim if succeeds {
+    was_asked(before, logged.proof_log(), binary_laws.bounds_by_counts(counts))
+      and result.encode()
+        == binary_laws.code_by_counts(counts, answers_between(before, logged.proof_log()))
+  }
+
+  BinaryTree.draw_with_counts(counts, edit logged)
+}
+
+pub proof fn binary_by_counts_is_fair(counts: [Int; 3], a: BinaryTree, b: BinaryTree) {
+  require has_counts(binary.children_in(a.encode()), counts)
+  require has_counts(binary.children_in(b.encode()), counts)
+
+  spec bounds = binary_laws.bounds_by_counts(counts)
+  spec a_code = a.encode()
+  spec b_code = b.encode()
+
+  claim ways(bounds, answers => binary_laws.code_by_counts(counts, answers) == a_code)
+    == ways(bounds, answers => binary_laws.code_by_counts(counts, answers) == b_code)
+    > 0
+
+  counts_of_a_tree_are_accepted(binary.children_in(a_code), counts)
+  counts_of_a_tree_are_accepted(binary.children_in(b_code), counts)
+  binary_laws.ways_by_counts(counts, a_code)
+  binary_laws.ways_by_counts(counts, b_code)
 }

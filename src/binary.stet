@@ -1,12 +1,15 @@
 // Binary trees, in which a node may have a left child, a right child, both or neither.
 
+import ./binary_laws { bounds_by_counts, code_by_counts, code_by_size, paired, with_sides }
 import ./counts {
   Refusal, check_size, describe_a_tree, has_counts, is_fault_of_counts, is_fault_of_size,
 }
 import ./ordered { OrderedTree }
 import ./preorder { BadCode, is_tree_code }
 import ./rotation { root_position }
-import ./source { Source, choose, shuffled_flags }
+import ./series { same_bounds }
+import ./shuffle_laws { shuffle_bounds }
+import ./source { Source, answers_between, asked_in_turn, choose, shuffled_flags, was_asked }
 
 // Which children a node has.
 pub table Branches | children: Int | has_left: Bool | has_right: Bool {
@@ -31,12 +34,18 @@ BinaryTree is Equal
 
 // Draws one of the binary trees that have `size` nodes, counting the leaves.
 pub fn BinaryTree.draw(size: Int, edit source: any Source) -> BinaryTree fails Refusal {
+  spec before = (old source).proof_log()
+
   claim succeeds == (1 <= size <= 1 << 48)
   claim if fails refusal {
     is_fault_of_size(refusal, size) and identical(source, old source)
   }
 
   claim if succeeds { result.size() == size }
+  claim if succeeds and before is not none {
+    was_asked(before, source.proof_log(), shuffle_bounds(2 * size))
+      and result.encode() == code_by_size(size, answers_between(before, source.proof_log()))
+  }
 
   check_size(size)
 
@@ -44,12 +53,13 @@ pub fn BinaryTree.draw(size: Int, edit source: any Source) -> BinaryTree fails R
   places = shuffled_flags(2 * size, size - 1, edit source)
   var code = List<Branches>()
   for node in 0..size {
-    invariant code.size == node
+    invariant code.size == node and code == paired(places)[..node]
     invariant children_in(code).sum() == places[..2 * node].count(is_filled => is_filled)
 
     code.push(branches_of(places[2 * node], places[2 * node + 1]))
   }
 
+  prove code == paired(places) and child_counts(code) == children_in(code)
   code.rotate_left(root_position(child_counts(code)))
   BinaryTree { code }
 }
@@ -58,6 +68,8 @@ pub fn BinaryTree.draw(size: Int, edit source: any Source) -> BinaryTree fails R
 // with n forks is `[n + 1, 0, n]`.
 pub fn BinaryTree.draw_with_counts(counts: [Int; 3], edit source: any Source) -> BinaryTree
     fails Refusal {
+  spec before = (old source).proof_log()
+
   claim succeeds == describe_a_tree(counts)
   claim if fails refusal {
     is_fault_of_counts(refusal, counts) and identical(source, old source)
@@ -65,19 +77,39 @@ pub fn BinaryTree.draw_with_counts(counts: [Int; 3], edit source: any Source) ->
 
   claim if succeeds { has_counts(children_in(result.encode()), counts) }
   claim if succeeds { result.size() == counts.sum() }
+  claim if succeeds and before is not none {
+    was_asked(before, source.proof_log(), bounds_by_counts(counts))
+      and result.encode() == code_by_counts(counts, answers_between(before, source.proof_log()))
+  }
 
   // Every shape has as many only children, and so as many ways to give them sides.
   shape = OrderedTree.draw_with_counts(counts, edit source).encode()
+  spec after_shape = source.proof_log()
   var code = List<Branches>()
   for node, children in shape {
     invariant children_in(code) == shape[..node]
+    invariant if before is not none {
+      was_asked(after_shape, source.proof_log(), same_bounds(shape[..node].count_of(1), 2))
+        and code == with_sides(shape[..node], answers_between(after_shape, source.proof_log()))
+    }
 
+    prove shape[..node + 1][..node] == shape[..node]
     code.push(match children {
       0 => :leaf
       1 => if choose(edit source, 2) == 0 { :left } else { :right }
       2 => :both
       else => panic("the counts have no node with more than 2 children")
     })
+  }
+
+  proof if before is not none {
+    asked_in_turn(
+      before,
+      after_shape,
+      source.proof_log(),
+      shuffle_bounds(counts.sum()),
+      same_bounds(counts[1], 2),
+    )
   }
 
   BinaryTree { code }

@@ -5,6 +5,8 @@ pub spec fn is_series(answers: [Int], bounds: [Int]) -> Bool {
   answers.size == bounds.size and every at in 0..bounds.size { 0 <= answers[at] < bounds[at] }
 }
 
+pub spec fn same_bounds(count: Int, bound: Int) -> [Int] { range_list(0, count).map(_ => bound) }
+
 // Returns how many series have these bounds and pass a test.
 pub spec fn ways(bounds: [Int], passes: fn([Int]) -> Bool) -> Int {
   all_series(bounds).count(passes)

@@ -47,6 +47,14 @@ pub spec fn answers_between(before: Log?, after: Log?) -> [Int] {
   }
 }
 
+pub proof fn asked_in_turn(before: Log?, between: Log?, after: Log?, first: [Int], second: [Int]) {
+  require was_asked(before, between, first), was_asked(between, after, second)
+
+  claim was_asked(before, after, first + second)
+  claim answers_between(before, after)
+    == answers_between(before, between) + answers_between(between, after)
+}
+
 // Gives the answers of any other source. A draw can't tell the two apart, since no code can read a
 // log, so what it does with a source that has one is what it does with every source.
 pub type Logged<S: Source> { inner: S, so_far: ProofOnly<Log> }

@@ -10,10 +10,12 @@
 
 import ./src/binary { BinaryTree }
 import ./src/binary_laws
-import ./src/counts { counts_of_a_tree_are_accepted, has_counts, Refusal }
+import ./src/counts { counts_decide_items, counts_of_a_tree_are_accepted, has_counts, Refusal }
+import ./src/labeled { LabeledTree }
+import ./src/labeled_laws
 import ./src/ordered { OrderedTree }
 import ./src/ordered_laws
-import ./src/series { ways }
+import ./src/series { each_series_counts_once, same_bounds, ways }
 import ./src/shuffle_laws { shuffle_bounds }
 import ./src/source { Logged, Source, answers_between, was_asked }
 
@@ -130,4 +132,64 @@ pub proof fn binary_by_counts_is_fair(counts: [Int; 3], a: BinaryTree, b: Binary
   counts_of_a_tree_are_accepted(binary.children_in(b_code), counts)
   binary_laws.ways_by_counts(counts, a_code)
   binary_laws.ways_by_counts(counts, b_code)
+}
+
+pub fn labeled_by_size<S: Source>(size: Int, edit logged: Logged<S>) -> LabeledTree fails Refusal {
+  spec before = (old logged).proof_log()
+
+  claim if succeeds {
+    was_asked(before, logged.proof_log(), same_bounds(size - 1, size))
+      and result.encode() == answers_between(before, logged.proof_log())
+  }
+
+  LabeledTree.draw(size, edit logged)
+}
+
+pub proof fn labeled_by_size_is_fair(size: Int, tree: LabeledTree) {
+  require tree.size() == size
+
+  spec bounds = same_bounds(size - 1, size)
+  spec code = tree.encode()
+
+  claim ways(bounds, answers => answers == code) == 1
+
+  each_series_counts_once(bounds, code)
+}
+
+pub fn labeled_by_counts<S: Source>(counts: [Int], edit logged: Logged<S>) -> LabeledTree
+    fails Refusal {
+  spec before = (old logged).proof_log()
+
+  claim if succeeds {
+    was_asked(before, logged.proof_log(), labeled_laws.bounds_by_counts(counts))
+      and result.encode()
+        == labeled_laws.code_by_counts(counts, answers_between(before, logged.proof_log()))
+  }
+
+  LabeledTree.draw_with_counts(counts, edit logged)
+}
+
+pub proof fn labeled_by_counts_is_fair(counts: List<Int>, a: LabeledTree, b: LabeledTree) {
+  spec a_children = labeled.children_in(a.parents())
+  spec b_children = labeled.children_in(b.parents())
+
+  require has_counts(a_children, counts), has_counts(b_children, counts), counts.size <= 1 << 48
+
+  spec bounds = labeled_laws.bounds_by_counts(counts)
+  spec a_code = a.encode()
+  spec b_code = b.encode()
+
+  claim ways(bounds, answers => labeled_laws.code_by_counts(counts, answers) == a_code)
+    == ways(bounds, answers => labeled_laws.code_by_counts(counts, answers) == b_code)
+    > 0
+
+  labeled.code_names_parents(a)
+  counts_of_a_tree_are_accepted(a_children, counts)
+  counts_decide_items(a_children, counts)
+  labeled_laws.ways_by_counts(counts, a_children, a_code)
+
+  labeled.code_names_parents(b)
+  counts_of_a_tree_are_accepted(b_children, counts)
+  counts_decide_items(b_children, counts)
+  labeled_laws.ways_by_counts(counts, b_children, b_code)
 }

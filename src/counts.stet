@@ -171,7 +171,7 @@ pub proof fn counts_of_a_tree_are_accepted(child_counts: [Int], counts: [Int]) {
   }
 }
 
-proof fn counts_add_up(child_counts: [Int], counts: [Int], limit: Int) {
+pub proof fn counts_add_up(child_counts: [Int], counts: [Int], limit: Int) {
   require has_counts(child_counts, counts), 0 <= limit <= counts.size <= max_nodes
 
   claim counts[..limit].sum() == child_counts.count(children => 0 <= children < limit)

@@ -2,16 +2,19 @@
 // children have no order.
 
 import ./counts {
-  Refusal, check_size, describe_a_tree, has_counts, is_fault_of_counts, is_fault_of_size,
-  list_nodes,
+  Refusal, check_size, counts_add_up, describe_a_tree, expanded, has_counts, is_fault_of_counts,
+  is_fault_of_size, list_nodes,
 }
+import ./labeled_laws { bounds_by_counts, code_by_counts, names_parents }
 import ./preorder { BadCode }
 import ./pruner { Pruner, removed, some_node_is_a_leaf }
 import ./pruning_laws {
   ends_at_root, has_no_repeats, is_leaf, is_unnamed, lists_parents, takes_smallest_leaves,
   takes_smallest_unnamed,
 }
-import ./source { Source, choose, shuffle }
+import ./series { same_bounds }
+import ./shuffle_laws { shuffle_bounds }
+import ./source { Source, answers_between, asked_in_turn, choose, shuffle, was_asked }
 
 pub type LabeledTree {
   parent_of: List<Int?>,
@@ -40,22 +43,38 @@ BadParents is Shown {
 
 // Draws one of the labeled trees that have `size` nodes.
 pub fn LabeledTree.draw(size: Int, edit source: any Source) -> LabeledTree fails Refusal {
+  spec before = (old source).proof_log()
+
   claim succeeds == (1 <= size <= 1 << 48)
   claim if fails refusal {
     is_fault_of_size(refusal, size) and identical(source, old source)
   }
 
   claim if succeeds { result.size() == size }
+  claim if succeeds and before is not none {
+    was_asked(before, source.proof_log(), same_bounds(size - 1, size))
+      and result.encode() == answers_between(before, source.proof_log())
+  }
 
   check_size(size)
   var code = List.filled(size - 1, 0)
-  for edit parent in code { parent = choose(edit source, size) }
+  for at, edit parent in code {
+    invariant if before is not none {
+      was_asked(before, source.proof_log(), same_bounds(at, size))
+        and code[..at] == answers_between(before, source.proof_log())
+    }
+
+    parent = choose(edit source, size)
+  }
+
   from_code(code)
 }
 
 // Draws one of the labeled trees in which `counts[k]` nodes have k children.
 pub fn LabeledTree.draw_with_counts(counts: [Int], edit source: any Source) -> LabeledTree
     fails Refusal {
+  spec before = (old source).proof_log()
+
   claim succeeds == describe_a_tree(counts)
   claim if fails refusal {
     is_fault_of_counts(refusal, counts) and identical(source, old source)
@@ -63,15 +82,20 @@ pub fn LabeledTree.draw_with_counts(counts: [Int], edit source: any Source) -> L
 
   claim if succeeds { has_counts(children_in(result.parents()), counts) }
   claim if succeeds { result.size() == counts.sum() }
+  claim if succeeds and before is not none {
+    was_asked(before, source.proof_log(), bounds_by_counts(counts))
+      and result.encode() == code_by_counts(counts, answers_between(before, source.proof_log()))
+  }
 
   // However the counts are dealt out to the nodes, the same number of trees have them.
   var child_counts = list_nodes(counts)
   shuffle(edit child_counts, edit source)
+  spec after_nodes = source.proof_log()
 
   // A Prüfer sequence names each node once for each of its children.
   var code = List<Int>()
   for node, children in child_counts {
-    invariant code.size == child_counts[..node].sum()
+    invariant code.size == child_counts[..node].sum() and code == expanded(child_counts[..node])
     invariant every parent in code { 0 <= parent < node }
     invariant every parent in 0..node { code.count_of(parent) == child_counts[parent] }
 
@@ -81,6 +105,17 @@ pub fn LabeledTree.draw_with_counts(counts: [Int], edit source: any Source) -> L
   prove code.size + 1 == child_counts.size
   shuffle(edit code, edit source)
   prove every parent in 0..=code.size { code.count_of(parent) == child_counts[parent] }
+  proof if before is not none {
+    asked_in_turn(
+      before,
+      after_nodes,
+      source.proof_log(),
+      shuffle_bounds(counts.sum()),
+      shuffle_bounds(counts.sum() - 1),
+    )
+    prove code == code_by_counts(counts, answers_between(before, source.proof_log()))
+  }
+
   tree = from_code(code)
   prove children_in(tree.parent_of) == child_counts
   tree
@@ -288,6 +323,20 @@ pub proof fn same_parents_mean_same_code(a: LabeledTree, b: LabeledTree) {
   claim a == b and a.encode() == b.encode()
 
   pruning_laws.parents_decide_order(a.parent_of, a.pruning_order, b.pruning_order, a.size())
+}
+
+pub proof fn code_names_parents(tree: LabeledTree) {
+  spec code = tree.encode()
+  spec child_counts = children_in(tree.parents())
+
+  claim names_parents(code, child_counts) and child_counts.sum() == code.size
+
+  prove every node in 0..=code.size { child_counts[node] == code.count_of(node) } by {
+    pruning_laws.code_counts_children(code, tree.parent_of, tree.pruning_order, node)
+  }
+
+  prove has_counts(code, child_counts)
+  counts_add_up(code, child_counts, child_counts.size)
 }
 
 // There's one root, and no cycle, as each node's parent comes later in an order of all the nodes.

@@ -82,3 +82,33 @@ pub proof fn parents_decide_order(parents: [Int?], a: [Int], b: [Int], steps: In
 
   if steps > 0 { parents_decide_order(parents, a, b, steps - 1) }
 }
+
+// A code names each node once for each of its children.
+pub proof fn code_counts_children(code: [Int], parents: [Int?], order: [Int], node: Int) {
+  require ends_at_root(parents, order), lists_parents(code, parents, order), has_no_repeats(order)
+
+  claim code.count_of(node) == parents.count_of(some(node))
+
+  spec nodes = range_list(0, parents.size)
+  prove every other in order + nodes { order.count_of(other) == nodes.count_of(other) } by {
+    comes_once(order, other)
+    comes_once(nodes, other)
+    prove 0 <= other < parents.size
+    prove nodes[other] == other
+    prove order.has(other) and nodes.has(other)
+  }
+
+  permutation_map(order, nodes, child => parents.get(child) else none)
+  prove nodes.map(child => parents.get(child) else none) == parents
+  prove order.map(child => parents.get(child) else none)
+    == code.map(parent => some(parent)) + [none]
+  permutation_count_of(code.map(parent => some(parent)) + [none], parents, some(node))
+}
+
+pub proof fn comes_once(order: [Int], node: Int) {
+  require has_no_repeats(order)
+
+  claim order.count_of(node) == Int(order.has(node))
+
+  if order.size > 0 { comes_once(order[..order.size - 1], node) }
+}

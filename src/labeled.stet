@@ -6,6 +6,7 @@ import ./counts {
   is_fault_of_size, list_nodes,
 }
 import ./labeled_laws { bounds_by_counts, code_by_counts, names_parents }
+import ./parent_laws { form_a_tree, is_fault_of_parents }
 import ./preorder { BadCode }
 import ./pruner { Pruner, removed, some_node_is_a_leaf }
 import ./pruning_laws {
@@ -129,8 +130,23 @@ pub fn LabeledTree.parents(self) -> List<Int?> { @parent_of }
 
 // Returns each edge as `(parent, child)`, in order of the children.
 pub fn LabeledTree.edges(self) -> List<(Int, Int)> {
+  claim result.size == @size() - 1
+  claim every edge in result { @parents().get(edge.1) == some(some(edge.0)) }
+  claim every child, entry in @parents() {
+    if entry is some(parent) { result.has((parent, child)) }
+  }
+
+  claim every at in 1..result.size { result[at - 1].1 < result[at].1 }
+
   var edges = List<(Int, Int)>()
+  proof parents_form_a_tree(self)
+  spec root = @parent_of.find(none) else 0
   for child, entry in @parent_of {
+    invariant edges.size == child - Int(root < child)
+    invariant every at, edge in edges {
+      edge.1 == at + Int(root <= at) and @parent_of[edge.1] == edge.0
+    }
+
     if entry is some(parent) { edges.push((parent, child)) }
   }
 
@@ -237,7 +253,9 @@ fn from_code(code: [Int]) -> LabeledTree {
 
 // Returns the tree in which each node has this parent, which is none for the root.
 pub fn LabeledTree.from_parents(parents: [Int?]) -> LabeledTree fails BadParents {
+  claim succeeds == form_a_tree(parents)
   claim if succeeds { result.parents() == parents }
+  claim if fails fault { is_fault_of_parents(fault, parents) }
 
   root = parents.find(none) else fail :no_root
   var child_counts = List.filled(parents.size, 0)
@@ -250,7 +268,13 @@ pub fn LabeledTree.from_parents(parents: [Int?]) -> LabeledTree fails BadParents
       other == root or (parents[other] is some(above) and 0 <= above < parents.size)
     }
 
+    invariant child_counts.sum() == node - Int(root < node)
+
     if node == root { continue }
+    proof if entry is some(parent) and not (0 <= parent < parents.size) {
+      parent_laws.fault_rules_out_a_tree(:unknown_parent(node), parents)
+    }
+
     parent = entry else fail :second_root(node)
     if not (0 <= parent < parents.size) { fail :unknown_parent(node) }
     child_counts[parent] += 1
@@ -259,8 +283,10 @@ pub fn LabeledTree.from_parents(parents: [Int?]) -> LabeledTree fails BadParents
   var pruner = Pruner.new(child_counts), pruning_order = List<Int>()
   spec var links = parents  // These are the parents of the nodes that are left.
   while pruner.leaf is some(leaf) and parents[leaf] is some(parent) {
+    decreases parents.size - pruning_order.size
     invariant pruner.children_left.size == parents.size and links.size == parents.size
     invariant pruner.children_left.count_of(removed) == pruning_order.size
+    invariant pruner.children_left.sum() == parents.size - 1 - 2 * pruning_order.size
     invariant not pruning_order.has(root)
     invariant every node in 0..parents.size {
       if pruning_order.has(node) {
@@ -280,14 +306,31 @@ pub fn LabeledTree.from_parents(parents: [Int?]) -> LabeledTree fails BadParents
   }
 
   // The root has lost all its descendants by now, so any other node that's left isn't one.
+  proof some_node_is_a_leaf(pruner.children_left)
+  prove pruner.leaf == root
+  prove every child in 0..parents.size {
+    child == root
+      or pruning_order.has(child)
+      or (parents[child] is some(parent) and parent != root and not pruning_order.has(parent))
+  } by {
+    if parents[child] is some(parent) and not pruning_order.has(child) {
+      prove links[child] == parent
+      prove links.count_of(some(parent)) > 0
+    }
+  }
+
   for node, children in pruner.children_left {
-    if node != root and children != removed { fail :cut_off(node) }
+    if node != root and children != removed {
+      proof parent_laws.node_left_is_cut_off(parents, pruning_order, root, node, parents.size)
+      fail :cut_off(node)
+    }
   }
 
   prove every node in 0..parents.size { node == root or pruning_order.has(node) }
   prove pruning_order.size == parents.size - 1
   prove is_leaf(parents, pruning_order, root)
   pruning_order.push(root)
+  proof parent_laws.what_prunes_to_its_root_is_a_tree(parents, pruning_order)
   LabeledTree { parent_of: copy parents, pruning_order }
 }
 
@@ -323,6 +366,19 @@ pub proof fn same_parents_mean_same_code(a: LabeledTree, b: LabeledTree) {
   claim a == b and a.encode() == b.encode()
 
   pruning_laws.parents_decide_order(a.parent_of, a.pruning_order, b.pruning_order, a.size())
+}
+
+pub proof fn parents_form_a_tree(tree: LabeledTree) {
+  claim form_a_tree(tree.parents())
+
+  parent_laws.what_prunes_to_its_root_is_a_tree(tree.parent_of, tree.pruning_order)
+}
+
+pub proof fn tree_comes_back_from_its_parents(tree: LabeledTree) {
+  claim LabeledTree.from_parents(tree.parents()) == tree
+
+  parents_form_a_tree(tree)
+  same_parents_mean_same_code(LabeledTree.from_parents(tree.parents()), tree)
 }
 
 pub proof fn code_names_parents(tree: LabeledTree) {

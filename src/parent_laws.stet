@@ -1,0 +1,98 @@
+// Says which lists of parents are trees, without regard to how the package takes one apart.
+
+import ./labeled { BadParents }
+import ./pruning_laws { ends_at_root, takes_smallest_leaves }
+
+// There's one root, and each node's ancestors lead to it.
+pub spec fn form_a_tree(parents: [Int?]) -> Bool {
+  parents.find(none) is some(root) and every node in 0..parents.size {
+    (parents[node] is none) == (node == root) and reaches_root(parents, node, parents.size)
+  }
+}
+
+// The path up from `node` ends at a node with no parent, and has at most `limit` nodes.
+pub spec fn reaches_root(parents: [Int?], node: Int, limit: Int) -> Bool {
+  decreases max(limit, 0)
+
+  if limit <= 0 or not (0 <= node < parents.size) { return false }
+  parent = parents[node] else return true
+  reaches_root(parents, parent, limit - 1)
+}
+
+// What `fault` says of `parents` is true.
+pub spec fn is_fault_of_parents(fault: BadParents, parents: [Int?]) -> Bool {
+  match fault {
+    :no_root => not parents.has(none)
+    :second_root(node) =>
+      0 <= node < parents.size and parents[node] is none and parents[..node].has(none)
+    :unknown_parent(node) => 0 <= node < parents.size
+      and parents[node] is some(parent)
+      and not (0 <= parent < parents.size)
+    :cut_off(node) => 0 <= node < parents.size and not reaches_root(parents, node, parents.size)
+  }
+}
+
+pub proof fn fault_rules_out_a_tree(fault: BadParents, parents: [Int?]) {
+  require is_fault_of_parents(fault, parents)
+
+  claim not form_a_tree(parents)
+
+  if fault is :unknown_parent(node) {
+    prove not reaches_root(parents, node, parents.size) by {
+      unfold reaches_root(parents, node, parents.size) 2
+    }
+  }
+}
+
+// Of the nodes that are left, none has the root or a node that's gone for its parent.
+pub proof fn node_left_is_cut_off(parents: [Int?], gone: [Int], root: Int, node: Int, limit: Int) {
+  require node != root, not gone.has(node)
+  require every child in 0..parents.size {
+    child == root
+      or gone.has(child)
+      or (parents[child] is some(parent) and parent != root and not gone.has(parent))
+  }
+
+  decreases max(limit, 0)
+
+  claim not reaches_root(parents, node, limit)
+
+  if limit > 0 and parents.get(node) is some(some(parent)) {
+    node_left_is_cut_off(parents, gone, root, parent, limit - 1)
+  }
+}
+
+pub proof fn what_prunes_to_its_root_is_a_tree(parents: [Int?], order: [Int]) {
+  require ends_at_root(parents, order), takes_smallest_leaves(parents, order)
+
+  claim form_a_tree(parents)
+
+  spec root = order[order.size - 1]
+  prove every node in 0..parents.size {
+    (parents[node] is none) == (node == root) and reaches_root(parents, node, parents.size)
+  } by {
+    if order.find(node) is some(step) {
+      pruned_node_reaches_root(parents, order, step, parents.size)
+    }
+  }
+
+  prove parents.find(none) == root
+}
+
+// A node's parent is pruned after it, so each step up leaves fewer nodes to go through.
+proof fn pruned_node_reaches_root(parents: [Int?], order: [Int], step: Int, limit: Int) {
+  require ends_at_root(parents, order), takes_smallest_leaves(parents, order)
+  require 0 <= step < order.size, limit >= order.size - step
+  decreases order.size - step
+
+  claim reaches_root(parents, order[step], limit)
+
+  if parents[order[step]] is some(parent) {
+    prove 0 <= parent < parents.size
+    prove order.has(parent)
+    if order.find(parent) is some(later) {
+      prove later > step
+      pruned_node_reaches_root(parents, order, later, limit - 1)
+    }
+  }
+}

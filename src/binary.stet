@@ -5,7 +5,8 @@ import ./counts {
   Refusal, check_size, describe_a_tree, has_counts, is_fault_of_counts, is_fault_of_size,
 }
 import ./ordered { OrderedTree }
-import ./preorder { BadCode, is_tree_code }
+import ./postorder { Postorder }
+import ./preorder { BadCode, after_subtrees, is_tree_code }
 import ./rotation { root_position }
 import ./series { same_bounds }
 import ./shuffle_laws { shuffle_bounds }
@@ -134,14 +135,56 @@ pub fn BinaryTree.decode(code: [Branches]) -> BinaryTree fails BadCode {
 // number, and what it returned for that node's left and right children.
 pub fn BinaryTree.fold<T: Owned, E>(self, build: fn(Int, take T?, take T?) -> T fails E) -> T
     fails E {
-  var subtrees = List<T>()
-  preorder.each_in_postorder(child_counts(@code), node => {
+  // No node is built twice, and each is built from what was built for its own children.
+  claim before build_node<T>(node, left, right, _) {
+    0 <= node < @size()
+      and not build_node(node) called
+      and (left is not none) == @encode()[node].has_left
+      and (right is not none) == @encode()[node].has_right
+      and (if left is some(child) { was_built(node + 1, child) })
+      and if right is some(child) { was_built(right_child(@encode(), node), child) }
+  } except [build]
+
+  // Every node is built, and the result is the root's.
+  claim if succeeds {
+    was_built(0, result) and every node in 0..@size() { build_node(node) called }
+  } except [build]
+
+  shape = child_counts(@code)
+  prove shape == children_in(@code)
+  var subtrees = List<T>(), walk = Postorder.new(shape)
+  while walk.next() is some(node) {
+    invariant walk.code == shape and subtrees.size == walk.waiting.size
+    invariant every at, subtree in subtrees { was_built(walk.waiting[at], subtree) }
+    invariant every other: Int { (build_node(other) called) == walk.has_visited(other) }
+
     right = if @code[node].has_right { subtrees.pop() } else { none }
     left = if @code[node].has_left { subtrees.pop() } else { none }
-    subtrees.push(build(node, left, right))
-  })
+    subtrees.push(build_node(node, left, right, build))
+  }
 
   subtrees.pop() else panic("a tree has a root")
+}
+
+// A claim can't name the calls of a closure, so the fold calls its user's only through this.
+inline fn build_node<T: Owned, E>(
+  node: Int,
+  take left: T?,
+  take right: T?,
+  build: fn(Int, take T?, take T?) -> T fails E,
+) -> T fails E {
+  build(node, left, right)
+}
+
+spec fn was_built<T: Owned>(node: Int, value: T) -> Bool {
+  any build_node<T>(built, _, _, _) returned made { built == node and identical(made, value) }
+}
+
+// A right child comes straight after its parent, or after the subtree of a left one.
+spec fn right_child(code: [Branches], node: Int) -> Int {
+  require 0 <= node < code.size
+
+  after_subtrees(children_in(code), node + 1, Int(code[node].has_left))
 }
 
 // Returns the shape of a tree of your own, given ways to find a node's children.

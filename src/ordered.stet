@@ -1,10 +1,12 @@
 // Ordered trees, in which a node has any number of children and their order matters.
 
+import ./building { build_node, was_built }
 import ./counts {
   Refusal, check_size, describe_a_tree, has_counts, is_fault_of_counts, is_fault_of_size,
   list_nodes,
 }
 import ./ordered_laws { code_by_counts, code_by_size, one_more_flag, shared_out, tree_code_from }
+import ./postorder { Postorder }
 import ./preorder { BadCode, is_tree_code }
 import ./rotation { is_balanced, root_position }
 import ./shuffle_laws { shuffle_bounds }
@@ -101,7 +103,32 @@ pub fn OrderedTree.decode(code: [Int]) -> OrderedTree fails BadCode {
 // Builds a value of your own from the leaves up, and from left to right. `build` is given a node's
 // number, and what it returned for each of that node's children.
 pub fn OrderedTree.fold<T: Owned, E>(self, build: fn(Int, take List<T>) -> T fails E) -> T fails E {
-  preorder.fold(@code, build)
+  // No node is built twice, and each is built from what was built for its own children, in order.
+  claim before build_node<T>(node, children, _) {
+    0 <= node < @size()
+      and not build_node(node) called
+      and children.size == preorder.children_of(@encode(), node).size
+      and every at, child in children {
+        was_built(preorder.children_of(@encode(), node)[at], child)
+      }
+  } except [build]
+
+  // Every node is built, and the result is the root's.
+  claim if succeeds {
+    was_built(0, result) and every node in 0..@size() { build_node(node) called }
+  } except [build]
+
+  var subtrees = List<T>(), walk = Postorder.new(@code)
+  while walk.next() is some(node) {
+    invariant walk.code == @code and subtrees.size == walk.waiting.size
+    invariant every at, subtree in subtrees { was_built(walk.waiting[at], subtree) }
+    invariant every other: Int { (build_node(other) called) == walk.has_visited(other) }
+
+    children = subtrees.split_off(subtrees.size - @code[node])
+    subtrees.push(build_node(node, children, build))
+  }
+
+  subtrees.pop() else panic("a tree has a root")
 }
 
 // Returns the shape of a tree of your own, given a way to find a node's children.

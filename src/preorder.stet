@@ -41,29 +41,68 @@ pub fn check_code(code: [Int]) fails BadCode {
   if open_places > 0 { fail :ends_early }
 }
 
-// A node whose subtree hasn't been read to its end.
-type OpenNode { node: Int, children_left: Int }
+// A node's first child comes straight after it, and each other one after its sibling's subtree.
+pub spec fn children_of(code: [Int], node: Int) -> [Int] {
+  subtree_roots(code, node + 1, code.get(node) else 0)
+}
 
-// Visits each node of a tree after its children, from left to right.
-pub fn each_in_postorder<E>(code: [Int], visit: fn(Int) fails E) fails E {
-  var path = List<OpenNode>()
-  for node, children in code {
-    if edit path.last() is some(parent) { parent.children_left -= 1 }
-    path.push(OpenNode { node, children_left: children })
-    while path.last() is some(last) and last.children_left == 0 {
-      visit(last.node)
-      path.pop()
-    }
+// Returns where each of `count` subtrees starts, if the first does at `start`.
+pub spec fn subtree_roots(code: [Int], start: Int, count: Int) -> [Int] {
+  range_list(0, count).map(earlier => after_subtrees(code, start, earlier))
+}
+
+// Returns the position after `count` whole subtrees. Reading a node leaves its children to read.
+pub spec fn after_subtrees(code: [Int], start: Int, count: Int) -> Int {
+  decreases max(code.size - start, 0)
+  claim result >= start
+
+  if count <= 0 or not (0 <= start < code.size) { return start }
+  after_subtrees(code, start + 1, count - 1 + code[start])
+}
+
+pub proof fn subtrees_follow_on(code: [Int], start: Int, count: Int, more: Int) {
+  require is_tree_code(code), count >= 0, more >= 0
+  decreases max(code.size - start, 0)
+
+  claim after_subtrees(code, after_subtrees(code, start, count), more)
+    == after_subtrees(code, start, count + more)
+
+  if count > 0 and 0 <= start < code.size {
+    subtrees_follow_on(code, start + 1, count - 1 + code[start], more)
   }
 }
 
-// Returns what `build` makes of the root, given what it made of each of the root's children.
-pub fn fold<T: Owned, E>(code: [Int], build: fn(Int, take List<T>) -> T fails E) -> T fails E {
-  var subtrees = List<T>()
-  each_in_postorder(code, node => {
-    children = subtrees.split_off(subtrees.size - code[node])
-    subtrees.push(build(node, children))
-  })
+pub proof fn child_is_a_node(code: [Int], node: Int, earlier: Int) {
+  require is_tree_code(code), 0 <= node < code.size, 0 <= earlier < code[node]
 
-  subtrees.pop() else panic("a tree has a root")
+  claim node < after_subtrees(code, node + 1, earlier) < code.size
+
+  subtree_fills_one_place(code, node + 1, earlier)
+}
+
+pub proof fn tree_is_one_subtree(code: [Int]) {
+  require is_tree_code(code)
+
+  claim after_subtrees(code, 0, 1) == code.size
+
+  subtree_fills_one_place(code, 0, 1)
+}
+
+proof fn subtree_fills_one_place(code: [Int], start: Int, count: Int) {
+  require is_tree_code(code), 0 <= start <= code.size, 0 <= count <= open_places_at(code, start)
+  decreases code.size - start
+
+  spec end = after_subtrees(code, start, count)
+
+  claim end <= code.size and open_places_at(code, end) == open_places_at(code, start) - count
+
+  if count > 0 {
+    subtree_fills_one_place(code, start + 1, count - 1 + code[start])
+  }
+}
+
+spec fn open_places_at(code: [Int], at: Int) -> Int {
+  require 0 <= at <= code.size
+
+  1 + code[..at].sum() - at
 }

@@ -173,6 +173,8 @@ inline fn build_node<T: Owned, E>(
   take right: T?,
   build: fn(Int, take T?, take T?) -> T fails E,
 ) -> T fails E {
+  claim if succeeds { identical(result, build(node, left, right)) }
+
   build(node, left, right)
 }
 

@@ -6,6 +6,8 @@ pub inline fn build_node<T: Owned, E>(
   take children: List<T>,
   build: fn(Int, take List<T>) -> T fails E,
 ) -> T fails E {
+  claim if succeeds { identical(result, build(node, children)) }
+
   build(node, children)
 }
 

@@ -1,12 +1,13 @@
 // Labeled trees, whose n nodes are numbered from 0 to n - 1. Any node may be the root, and a node's
 // children have no order.
 
+import ./building { build_node, was_built }
 import ./counts {
   Refusal, check_size, counts_add_up, describe_a_tree, expanded, has_counts, is_fault_of_counts,
   is_fault_of_size, list_nodes,
 }
 import ./labeled_laws { bounds_by_counts, code_by_counts, names_parents }
-import ./parent_laws { form_a_tree, is_fault_of_parents }
+import ./parent_laws { children_from, children_of, form_a_tree, is_fault_of_parents }
 import ./preorder { BadCode }
 import ./pruner { Pruner, removed, some_node_is_a_leaf }
 import ./pruning_laws {
@@ -156,24 +157,91 @@ pub fn LabeledTree.edges(self) -> List<(Int, Int)> {
 // Builds a value of your own from the leaves up. `build` is given a node's number, and what it
 // returned for each of that node's children, from the smallest number to the largest.
 pub fn LabeledTree.fold<T: Owned, E>(self, build: fn(Int, take List<T>) -> T fails E) -> T fails E {
-  var first_child = List<Int?>.filled(@size(), none)
-  var next_sibling = List<Int?>.filled(@size(), none)
-  for node, entry in reverse @parent_of {
+  // No node is built twice, and each is built from what was built for its own children, in order.
+  claim before build_node<T>(node, children, _) {
+    0 <= node < @size()
+      and not build_node(node) called
+      and children.size == children_of(@parents(), node).size
+      and every at, child in children { was_built(children_of(@parents(), node)[at], child) }
+  } except [build]
+
+  // Every node is built, and the result is the root's.
+  claim if succeeds {
+    @parents().find(none) is some(root)
+      and was_built(root, result)
+      and every node in 0..@size() { build_node(node) called }
+  } except [build]
+
+  (first_child, next_sibling) = link_children(@parent_of)
+  var subtrees = List<T?>.filled_by(@size(), _ => none)
+  for step, node in @pruning_order {
+    invariant subtrees.size == @size()
+    invariant every other: Int {
+      (build_node(other) called) == @pruning_order[..step].has(other)
+    }
+
+    invariant every other, entry in subtrees {
+      if entry is some(subtree) { was_built(other, subtree) }
+    }
+
+    spec own = children_of(@parent_of, node)
+    spec var from = 0
+    var children = List<T>(), next = first_child[node]
+    while next is some(child) {
+      decreases own.size - children.size
+      invariant subtrees.size == @size() and 0 <= from <= @size() and children.size <= own.size
+      invariant own[children.size..] == children_from(@parent_of, node, from)
+      invariant next == children_from(@parent_of, node, from).first()
+      invariant every at, subtree in children { was_built(own[at], subtree) }
+      invariant every other, entry in subtrees {
+        if entry is some(subtree) { was_built(other, subtree) }
+      }
+
+      proof parent_laws.rest_follow_first_child(@parent_of, node, from)
+      children.push(subtrees[child].take() else panic("a child is pruned before its parent"))
+      next = next_sibling[child]
+      spec from = child + 1
+    }
+
+    subtrees[node] = build_node(node, children, build)
+  }
+
+  proof parents_form_a_tree(self)
+  subtrees[@pruning_order[@size() - 1]].take() else panic("the root is pruned last")
+}
+
+// Returns each node's smallest child, and each node's next larger sibling.
+fn link_children(parents: [Int?]) -> (List<Int?>, List<Int?>) {
+  proved require every entry in parents {
+    if entry is some(parent) { 0 <= parent < parents.size }
+  }
+
+  claim result.0.size == parents.size and result.1.size == parents.size
+  claim every node in 0..parents.size { result.0[node] == children_from(parents, node, 0).first() }
+  claim every node, entry in parents {
+    if entry is some(parent) {
+      result.1[node] == children_from(parents, parent, node + 1).first()
+    }
+  }
+
+  var first_child = List<Int?>.filled(parents.size, none)
+  var next_sibling = List<Int?>.filled(parents.size, none)
+  for node, entry in reverse parents {
+    invariant first_child.size == parents.size and next_sibling.size == parents.size
+    invariant every other in 0..parents.size {
+      first_child[other] == children_from(parents, other, node).first()
+    }
+
+    invariant every other in node..parents.size {
+      if parents[other] is some(parent) {
+        next_sibling[other] == children_from(parents, parent, other + 1).first()
+      }
+    }
+
     if entry is some(parent) { next_sibling[node] = replace(edit first_child[parent], node) }
   }
 
-  var subtrees = List<T?>.filled_by(@size(), _ => none)
-  for node in @pruning_order {
-    var children = List<T>(), next = first_child[node]
-    while next is some(child) {
-      children.push(subtrees[child].take() else panic("a child is pruned before its parent"))
-      next = next_sibling[child]
-    }
-
-    subtrees[node] = build(node, children)
-  }
-
-  subtrees[@pruning_order[@size() - 1]].take() else panic("the root is pruned last")
+  (first_child, next_sibling)
 }
 
 // Returns the tree's Prüfer sequence, which is the parent of each node in turn as the smallest leaf

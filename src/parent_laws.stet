@@ -19,6 +19,38 @@ pub spec fn reaches_root(parents: [Int?], node: Int, limit: Int) -> Bool {
   reaches_root(parents, parent, limit - 1)
 }
 
+// Returns the nodes whose parent is `node`, from the smallest to the largest.
+pub spec fn children_of(parents: [Int?], node: Int) -> [Int] {
+  claim result == children_from(parents, node, 0)
+
+  range_list(0, parents.size).filter(child => parents[child] == node)
+}
+
+// Returns the children of `node` that are at least `from`.
+pub spec fn children_from(parents: [Int?], node: Int, from: Int) -> [Int] {
+  require 0 <= from
+  decreases max(parents.size - from, 0)
+
+  claim result == range_list(from, parents.size).filter(child => parents[child] == node)
+
+  if from >= parents.size { return [] }
+  later = children_from(parents, node, from + 1)
+  if parents[from] == node { [from] + later } else { later }
+}
+
+pub proof fn rest_follow_first_child(parents: [Int?], node: Int, from: Int) {
+  require 0 <= from
+  decreases max(parents.size - from, 0)
+
+  claim if children_from(parents, node, from).first() is some(child) {
+    0 <= child < parents.size
+      and parents[child] == node
+      and children_from(parents, node, from) == [child] + children_from(parents, node, child + 1)
+  }
+
+  if from < parents.size { rest_follow_first_child(parents, node, from + 1) }
+}
+
 // What `fault` says of `parents` is true.
 pub spec fn is_fault_of_parents(fault: BadParents, parents: [Int?]) -> Bool {
   match fault {

@@ -195,20 +195,102 @@ pub fn BinaryTree.shape_of<T>(
   left_of: fn(T) -> read T?,
   right_of: fn(T) -> read T?,
 ) -> BinaryTree {
+  claim has_shape(root, left_of, right_of, result.encode(), 0)
+
   var code = List<Branches>(), unvisited = List<read T>()
   unvisited.push(root)
   while unvisited.pop() is some(node) {
     invariant unvisited.size == 1 + children_in(code).sum() - code.size
     invariant every earlier in 0..code.size { children_in(code)[..earlier].sum() >= earlier }
 
+    // However the code goes on, it has the root's shape if the rest has the unvisited nodes'.
+    invariant every whole: List<Branches> {
+      if code.is_prefix_of(whole) and have_shapes(unvisited, left_of, right_of, whole, code.size) {
+        has_shape(root, left_of, right_of, whole, 0)
+      }
+    }
+
+    spec others = unvisited
+    spec position = code.size
     left = left_of(node)
     right = right_of(node)
     code.push(branches_of(left is not none, right is not none))
     if right is some(child) { unvisited.push(child) }
     if left is some(child) { unvisited.push(child) }
+
+    prove every whole: List<Branches> {
+      if code.is_prefix_of(whole) and have_shapes(unvisited, left_of, right_of, whole, code.size) {
+        has_shape(node, left_of, right_of, whole, position)
+          and have_shapes(others + [node], left_of, right_of, whole, position)
+      }
+    } by {
+      spec shape = children_in(whole)
+      prove whole[position] == code[position] and shape[position] == unvisited.size - others.size
+      prove if left is some(child) {
+        identical(unvisited[unvisited.size - 1], child)
+          and has_shape(child, left_of, right_of, whole, position + 1)
+      }
+
+      prove if right is some(child) {
+        identical(unvisited[others.size], child)
+          and has_shape(child, left_of, right_of, whole, right_child(whole, position))
+      }
+
+      prove every place in 0..others.size {
+        has_shape(
+          others[place],
+          left_of,
+          right_of,
+          whole,
+          after_subtrees(shape, position, others.size - place),
+        )
+      } by {
+        prove after_subtrees(shape, position, others.size - place)
+          == after_subtrees(shape, position + 1, unvisited.size - 1 - place)
+        prove identical(unvisited[place], others[place])
+      }
+    }
   }
 
   BinaryTree { code }
+}
+
+// `value` has children on the sides that `node` does, and each has the shape of the one there.
+spec fn has_shape<T>(
+  value: T,
+  left_of: fn(T) -> read T?,
+  right_of: fn(T) -> read T?,
+  code: [Branches],
+  node: Int,
+) -> Bool {
+  decreases max(code.size - node, 0)
+
+  0 <= node < code.size
+    and (left_of(value) is not none) == code[node].has_left
+    and (right_of(value) is not none) == code[node].has_right
+    and (if left_of(value) is some(child) { has_shape(child, left_of, right_of, code, node + 1) })
+    and if right_of(value) is some(child) {
+      has_shape(child, left_of, right_of, code, right_child(code, node))
+    }
+}
+
+// From the top down, the values of `stack` have the shapes of the subtrees from `start` on.
+spec fn have_shapes<T>(
+  stack: [read T],
+  left_of: fn(T) -> read T?,
+  right_of: fn(T) -> read T?,
+  code: [Branches],
+  start: Int,
+) -> Bool {
+  every place, value in stack {
+    has_shape(
+      value,
+      left_of,
+      right_of,
+      code,
+      after_subtrees(children_in(code), start, stack.size - 1 - place),
+    )
+  }
 }
 
 fn child_counts(code: [Branches]) -> List<Int> { code.map(node => node.children) }

@@ -7,7 +7,7 @@ import ./counts {
 }
 import ./ordered_laws { code_by_counts, code_by_size, one_more_flag, shared_out, tree_code_from }
 import ./postorder { Postorder }
-import ./preorder { BadCode, is_tree_code }
+import ./preorder { BadCode, after_subtrees, is_tree_code }
 import ./rotation { is_balanced, root_position }
 import ./shuffle_laws { shuffle_bounds }
 import ./source { Source, answers_between, shuffle, shuffled_flags, was_asked }
@@ -133,17 +133,89 @@ pub fn OrderedTree.fold<T: Owned, E>(self, build: fn(Int, take List<T>) -> T fai
 
 // Returns the shape of a tree of your own, given a way to find a node's children.
 pub fn OrderedTree.shape_of<T>(root: T, children_of: fn(T) -> [T]) -> OrderedTree {
+  claim has_shape(root, children_of, result.encode(), 0)
+
   var code = List<Int>(), unvisited = List<read T>()
   unvisited.push(root)
   while unvisited.pop() is some(node) {
     invariant unvisited.size == 1 + code.sum() - code.size
+    invariant every earlier in 0..code.size {
+      code[earlier] >= 0 and code[..earlier].sum() >= earlier
+    }
 
+    // However the code goes on, it has the root's shape if the rest has the unvisited nodes'.
+    invariant every whole: List<Int> {
+      if code.is_prefix_of(whole) and have_shapes(unvisited, children_of, whole, code.size) {
+        has_shape(root, children_of, whole, 0)
+      }
+    }
+
+    spec others = unvisited
+    spec position = code.size
     children = children_of(node)
     code.push(children.size)
-    for child in reverse children { unvisited.push(child) }
+    for at, child in reverse children {
+      invariant unvisited.size == others.size + children.size - at
+      invariant every place in 0..others.size { identical(unvisited[place], others[place]) }
+      invariant every later in at..children.size {
+        identical(unvisited[others.size + children.size - 1 - later], children[later])
+      }
+
+      unvisited.push(child)
+    }
+
+    prove every whole: List<Int> {
+      if code.is_prefix_of(whole) and have_shapes(unvisited, children_of, whole, code.size) {
+        has_shape(node, children_of, whole, position)
+          and have_shapes(others + [node], children_of, whole, position)
+      }
+    } by {
+      prove whole[position] == children.size
+      prove every at, child in children {
+        has_shape(child, children_of, whole, after_subtrees(whole, position + 1, at))
+      } by {
+        prove identical(unvisited[unvisited.size - 1 - at], child)
+      }
+
+      prove every place in 0..others.size {
+        has_shape(
+          others[place],
+          children_of,
+          whole,
+          after_subtrees(whole, position, others.size - place),
+        )
+      } by {
+        prove after_subtrees(whole, position, others.size - place)
+          == after_subtrees(whole, position + 1, unvisited.size - 1 - place)
+        prove identical(unvisited[place], others[place])
+      }
+    }
   }
 
   OrderedTree { code }
+}
+
+// `value` has as many children as `node` does, and each has the shape of the one in its place.
+spec fn has_shape<T>(value: T, children_of: fn(T) -> [T], code: [Int], node: Int) -> Bool {
+  decreases max(code.size - node, 0)
+
+  0 <= node < code.size
+    and children_of(value).size == code[node]
+    and every at, child in children_of(value) {
+      has_shape(child, children_of, code, after_subtrees(code, node + 1, at))
+    }
+}
+
+// From the top down, the values of `stack` have the shapes of the subtrees from `start` on.
+spec fn have_shapes<T>(
+  stack: [read T],
+  children_of: fn(T) -> [T],
+  code: [Int],
+  start: Int,
+) -> Bool {
+  every place, value in stack {
+    has_shape(value, children_of, code, after_subtrees(code, start, stack.size - 1 - place))
+  }
 }
 
 pub proof fn tree_comes_back_from_its_code(tree: OrderedTree) {

@@ -8,6 +8,7 @@
 // The second step counts series. Any two trees that fit the request come from the same number of
 // them, which isn't 0. A fair source gives each series equally often, and so each tree too.
 
+import random
 import ./src/binary { BinaryTree }
 import ./src/binary_laws
 import ./src/counts { counts_decide_items, counts_of_a_tree_are_accepted, has_counts, Refusal }
@@ -192,4 +193,39 @@ pub proof fn labeled_by_counts_is_fair(counts: List<Int>, a: LabeledTree, b: Lab
   counts_of_a_tree_are_accepted(b_children, counts)
   counts_decide_items(b_children, counts)
   labeled_laws.ways_by_counts(counts, b_children, b_code)
+}
+
+// No request makes a draw panic or go on forever. That rules out recursion too, which might run out
+// of stack. A source or a closure of the user's own could do either, so these can't.
+pub fn draws_end(size: Int, counts: [Int], binary_counts: [Int; 3], edit rng: random.Rng) {
+  claim never panics
+  claim terminates
+
+  _ = OrderedTree.draw(size, edit rng) catch _ {}
+  _ = BinaryTree.draw(size, edit rng) catch _ {}
+  _ = LabeledTree.draw(size, edit rng) catch _ {}
+  _ = OrderedTree.draw_with_counts(counts, edit rng) catch _ {}
+  _ = BinaryTree.draw_with_counts(binary_counts, edit rng) catch _ {}
+  _ = LabeledTree.draw_with_counts(counts, edit rng) catch _ {}
+}
+
+pub fn readers_end(code: [Int], branches: [binary.Branches], parents: [Int?]) {
+  claim never panics
+  claim terminates
+
+  _ = OrderedTree.decode(code) catch _ {}
+  _ = BinaryTree.decode(branches) catch _ {}
+  _ = LabeledTree.decode(code) catch _ {}
+  _ = LabeledTree.from_parents(parents) catch _ {}
+}
+
+pub fn folds_end(ordered_tree: OrderedTree, binary_tree: BinaryTree, labeled_tree: LabeledTree) {
+  claim never panics
+  claim terminates
+
+  _ = ordered_tree.fold<Int>((node, _) => node)
+  _ = binary_tree.fold<Int>((node, _, _) => node)
+  _ = labeled_tree.fold<Int>((node, _) => node)
+  _ = labeled_tree.encode()
+  _ = labeled_tree.edges()
 }

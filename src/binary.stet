@@ -154,6 +154,7 @@ pub fn BinaryTree.fold<T: Owned, E>(self, build: fn(Int, take T?, take T?) -> T 
   prove shape == children_in(@code)
   var subtrees = List<T>(), walk = Postorder.new(shape)
   while walk.next() is some(node) {
+    decreases walk.nodes_left()
     invariant walk.code == shape and subtrees.size == walk.waiting.size
     invariant every at, subtree in subtrees { was_built(walk.waiting[at], subtree) }
     invariant every other: Int { (build_node(other) called) == walk.has_visited(other) }

@@ -56,8 +56,10 @@ pub fn check_counts(counts: [Int]) -> Int fails Refusal {
   var nodes = 0, places: i128 = 1  // The root has a place without being a child.
   for children, count in counts {
     invariant nodes == counts[..children].sum() and nodes <= max_nodes
+    invariant 0 <= nodes and 1 <= places <= 1 + (1 << 56) * nodes
 
     if count > max_nodes - nodes { fail :too_many_nodes }
+    prove 0 <= children * count <= (1 << 56) * count
     nodes += count
     places += i128(children) * i128(count)
   }

@@ -184,6 +184,12 @@ pub fn LabeledTree.fold<T: Owned, E>(self, build: fn(Int, take List<T>) -> T fai
       if entry is some(subtree) { was_built(other, subtree) }
     }
 
+    // A subtree is kept from when it's built until its parent is.
+    invariant every other in @pruning_order[..step] {
+      subtrees[other] is not none
+        or (@parent_of[other] is some(parent) and @pruning_order[..step].has(parent))
+    }
+
     spec own = children_of(@parent_of, node)
     spec var from = 0
     var children = List<T>(), next = first_child[node]
@@ -197,7 +203,14 @@ pub fn LabeledTree.fold<T: Owned, E>(self, build: fn(Int, take List<T>) -> T fai
         if entry is some(subtree) { was_built(other, subtree) }
       }
 
+      invariant every other in @pruning_order[..step] {
+        subtrees[other] is not none
+          or (@parent_of[other] is some(parent)
+            and (@pruning_order[..step].has(parent) or (parent == node and other < from)))
+      }
+
       proof parent_laws.rest_follow_first_child(@parent_of, node, from)
+      prove @pruning_order[..step].has(child) and not @pruning_order[..step].has(node)
       children.push(subtrees[child].take() else panic("a child is pruned before its parent"))
       next = next_sibling[child]
       spec from = child + 1

@@ -120,6 +120,7 @@ pub fn OrderedTree.fold<T: Owned, E>(self, build: fn(Int, take List<T>) -> T fai
 
   var subtrees = List<T>(), walk = Postorder.new(@code)
   while walk.next() is some(node) {
+    decreases walk.nodes_left()
     invariant walk.code == @code and subtrees.size == walk.waiting.size
     invariant every at, subtree in subtrees { was_built(walk.waiting[at], subtree) }
     invariant every other: Int { (build_node(other) called) == walk.has_visited(other) }

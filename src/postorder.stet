@@ -35,8 +35,11 @@ pub spec fn Postorder.has_visited(self, node: Int) -> Bool {
   0 <= node < @unread and every open in @path { open.node != node }
 }
 
+pub spec fn Postorder.nodes_left(self) -> Int { @code.size - @unread + @path.size }
+
 pub fn Postorder.next(edit self) -> Int? {
   claim @code == old @code
+  claim if result is not none { 0 <= @nodes_left() < (old self).nodes_left() }
   claim every other: Int {
     @has_visited(other) == ((old self).has_visited(other) or result == other)
   }
@@ -51,6 +54,7 @@ pub fn Postorder.next(edit self) -> Int? {
   }
 
   while @unread < @code.size and not (@path.last() is some(last) and last.children_left == 0) {
+    invariant @code.size - @unread + @path.size == (old self).nodes_left()
     invariant 0 <= @unread <= @code.size and is_on_course(@code, @path, @unread, @waiting)
     invariant every at, open in @path {
       0 <= open.node < @unread and every above in 0..at { @path[above].node < open.node }

@@ -71,6 +71,41 @@ test "each kind of draw states the surplus or shortage" (only_children: u8, fork
   expect rng.next() == untouched.next()
 }
 
+data Stopped {}
+
+// Notes a call of a fold's function, which fails at one node.
+fn visit(edit visited: List<Int>, node: Int, failing: Int) -> Int {
+  visited.push(node)
+  if node == failing { fail Stopped {} }
+  node
+}
+
+test "a binary fold goes from left to right, and stops at its first failure" {
+  var visited = List<Int>()
+  tree = BinaryTree.decode([:both, :right, :leaf, :both, :leaf, :leaf])
+  expect tree.fold<Int>((node, _, _) => visit(edit visited, node, 5)) fails Stopped {}
+  expect visited == [2, 1, 4, 5]
+}
+
+test "a labeled fold stops at its first failure" {
+  var visited = List<Int>()
+  tree = LabeledTree.from_parents([3, 2, 0, none, 3])
+  expect tree.fold<Int>((node, _) => visit(edit visited, node, 0)) fails Stopped {}
+  expect visited == [1, 2, 0]
+}
+
+// The folds' claims are about a helper's calls, and wouldn't see a call that went round it.
+test "a fold calls your function once for each node of a large tree" {
+  size = 20_000
+  var rng = random.new(1), calls = List.filled(size, 0)
+  OrderedTree.draw(size, edit rng).fold<()>((node, _) => calls[node] += 1)
+  expect calls.all(times => times == 1)
+  BinaryTree.draw(size, edit rng).fold<()>((node, _, _) => calls[node] += 1)
+  expect calls.all(times => times == 2)
+  LabeledTree.draw(size, edit rng).fold<()>((node, _) => calls[node] += 1)
+  expect calls.all(times => times == 3)
+}
+
 // It can't be copied, so a fold has to move it.
 unique type Nest { inside: List<Nest> }
 

@@ -129,6 +129,7 @@ pub proof fn binary_by_counts_is_fair(counts: [Int; 3], a: BinaryTree, b: Binary
     == ways(bounds, answers => binary_laws.code_by_counts(counts, answers) == b_code)
     > 0
 
+  // Both trees have the size that the counts add up to.
   counts_of_a_tree_are_accepted(binary.children_in(a_code), counts)
   counts_of_a_tree_are_accepted(binary.children_in(b_code), counts)
   binary_laws.ways_by_counts(counts, a_code)
@@ -184,11 +185,13 @@ pub proof fn labeled_by_counts_is_fair(counts: List<Int>, a: LabeledTree, b: Lab
     == ways(bounds, answers => labeled_laws.code_by_counts(counts, answers) == b_code)
     > 0
 
+  // The numbers of children of `a` are some order of the list that a draw shuffles first.
   labeled.code_names_parents(a)
   counts_of_a_tree_are_accepted(a_children, counts)
   counts_decide_items(a_children, counts)
   labeled_laws.ways_by_counts(counts, a_children, a_code)
 
+  // So are those of `b`.
   labeled.code_names_parents(b)
   counts_of_a_tree_are_accepted(b_children, counts)
   counts_decide_items(b_children, counts)

@@ -111,7 +111,6 @@ proof fn places_decide_branches(places: [Bool], word: [Branches]) {
     spec last = word.size - 1
     places_decide_branches(places[..2 * last], word[..last])
     prove paired(places)[..last] == paired(places[..2 * last])
-    prove places == places[..2 * last] + [places[2 * last], places[2 * last + 1]]
   }
 }
 
@@ -127,7 +126,6 @@ pub proof fn ways_by_counts(counts: [Int], code: [Branches]) {
   spec shape_bounds = shuffle_bounds(counts.sum())
   spec side_bounds = same_bounds(counts.get(1) else 0, 2)
   ordered_laws.ways_by_counts(counts, shape)
-  prove every children in shape { 0 <= children <= 2 }
   counts_decide_items(shape, counts)
   prove every start in all_series(shape_bounds) {
     ways(side_bounds, end => code_by_counts(counts, start + end) == code)
@@ -158,23 +156,13 @@ proof fn ways_to_give_sides(counts: [Int], code: [Branches], start: [Int]) {
   spec sides = sides_in(code)
   spec has_shape = shape == children_in(code)
   prove is_permutation(shape, children_in(code))
-  prove every children in children_in(code) { 0 <= children <= 2 }
-  prove every children in shape { 0 <= children <= 2 }
-  prove shape.count_of(1) == side_bounds.size and sides.size == side_bounds.size
   prove every end in all_series(side_bounds) {
     (code_by_counts(counts, start + end) == code) == (has_shape and end == sides)
   } by {
-    prove (start + end)[..start.size] == start and (start + end)[start.size..] == end
-    prove every side in end { 0 <= side < 2 }
     shape_and_sides_decide_code(shape, end, code)
   }
 
   each_series_counts_once(side_bounds, sides)
-  count_same(
-    all_series(side_bounds),
-    end => code_by_counts(counts, start + end) == code,
-    end => has_shape and end == sides,
-  )
 }
 
 spec fn sides_in(code: [Branches]) -> [Int] {
@@ -199,10 +187,8 @@ proof fn shape_and_sides_decide_code(shape: [Int], sides: [Int], code: [Branches
   if shape.size > 0 {
     spec last = shape.size - 1
     prove shape == shape[..last] + [shape[last]] and code == code[..last] + [code[last]]
-    prove children_in(code) == children_in(code[..last]) + [children_in(code)[last]]
     if shape[last] == 1 {
       shape_and_sides_decide_code(shape[..last], sides[..sides.size - 1], code[..last])
-      prove sides == sides[..sides.size - 1] + [sides[sides.size - 1]]
     } else {
       shape_and_sides_decide_code(shape[..last], sides, code[..last])
     }

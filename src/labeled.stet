@@ -240,11 +240,11 @@ fn link_children(parents: [Int?]) -> (List<Int?>, List<Int?>) {
   var first_child = List<Int?>.filled(parents.size, none)
   var next_sibling = List<Int?>.filled(parents.size, none)
   for node, entry in reverse parents {
-    invariant first_child.size == parents.size and next_sibling.size == parents.size
     invariant every other in 0..parents.size {
       first_child[other] == children_from(parents, other, node).first()
     }
 
+    // Each later node is already linked to its next sibling.
     invariant every other in node..parents.size {
       if parents[other] is some(parent) {
         next_sibling[other] == children_from(parents, parent, other + 1).first()
@@ -352,10 +352,6 @@ pub fn LabeledTree.from_parents(parents: [Int?]) -> LabeledTree fails BadParents
     invariant child_counts.sum() == node - Int(root < node)
 
     if node == root { continue }
-    proof if entry is some(parent) and not (0 <= parent < parents.size) {
-      parent_laws.fault_rules_out_a_tree(:unknown_parent(node), parents)
-    }
-
     parent = entry else fail :second_root(node)
     if not (0 <= parent < parents.size) { fail :unknown_parent(node) }
     child_counts[parent] += 1
@@ -389,16 +385,6 @@ pub fn LabeledTree.from_parents(parents: [Int?]) -> LabeledTree fails BadParents
   // The root has lost all its descendants by now, so any other node that's left isn't one.
   proof some_node_is_a_leaf(pruner.children_left)
   prove pruner.leaf == root
-  prove every child in 0..parents.size {
-    child == root
-      or pruning_order.has(child)
-      or (parents[child] is some(parent) and parent != root and not pruning_order.has(parent))
-  } by {
-    if parents[child] is some(parent) and not pruning_order.has(child) {
-      prove links[child] == parent
-      prove links.count_of(some(parent)) > 0
-    }
-  }
 
   for node, children in pruner.children_left {
     if node != root and children != removed {
@@ -407,7 +393,6 @@ pub fn LabeledTree.from_parents(parents: [Int?]) -> LabeledTree fails BadParents
     }
   }
 
-  prove every node in 0..parents.size { node == root or pruning_order.has(node) }
   prove pruning_order.size == parents.size - 1
   prove is_leaf(parents, pruning_order, root)
   pruning_order.push(root)
@@ -472,7 +457,6 @@ pub proof fn code_names_parents(tree: LabeledTree) {
     pruning_laws.code_counts_children(code, tree.parent_of, tree.pruning_order, node)
   }
 
-  prove has_counts(code, child_counts)
   counts_add_up(code, child_counts, child_counts.size)
 }
 

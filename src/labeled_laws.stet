@@ -65,23 +65,13 @@ proof fn ways_to_order_code(counts: [Int], child_counts: [Int], code: [Int], sta
   spec names = expanded(dealt)
   prove every end in all_series(bounds) {
     code_by_counts(counts, start + end) == shuffled(names, end)
-  } by {
-    prove (start + end)[..start.size] == start and (start + end)[start.size..] == end
   }
 
-  count_same(
-    all_series(bounds),
-    end => code_by_counts(counts, start + end) == code,
-    end => shuffled(names, end) == code,
-  )
-  prove every children in dealt { children >= 0 }
   code_decides_child_counts(code, child_counts, dealt)
   if dealt == child_counts {
     orders_are_equally_likely(names, code)
     symmetries_of_names(dealt)
     sibling_orders_ignore_labels(dealt, expanded(counts))
-  } else {
-    prove every end in all_series(bounds) { shuffled(names, end) != code }
   }
 }
 
@@ -93,12 +83,6 @@ proof fn code_decides_child_counts(code: [Int], child_counts: [Int], dealt: [Int
 
   prove every node in 0..dealt.size { expanded(dealt).count_of(node) == dealt[node] } by {
     expanded_has_counts(dealt, node)
-  }
-
-  if is_permutation(code, expanded(dealt)) {
-    prove every node in 0..dealt.size { dealt[node] == child_counts[node] } by {
-      permutation_count_of(code, expanded(dealt), node)
-    }
   }
 }
 
@@ -138,10 +122,7 @@ proof fn symmetries_with_copies(names: [Int], node: Int, copies: Int) {
   if copies > 0 {
     spec shorter = names + range_list(0, copies - 1).map(_ => node)
     symmetries_with_copies(names, node, copies - 1)
-    prove longer == shorter + [node] and longer[..longer.size - 1] == shorter
     prove symmetries(longer) == copies * symmetries(shorter)
-  } else {
-    prove longer == names
   }
 }
 
@@ -152,7 +133,6 @@ proof fn sibling_orders_ignore_labels(a: [Int], b: [Int]) {
   claim sibling_orders(a) == sibling_orders(b)
 
   if a.last() is some(last) {
-    prove b.has(last)
     if b.find(last) is some(at) {
       sibling_orders_without(b, at)
       sibling_orders_ignore_labels(a[..a.size - 1], b.without(at))
@@ -167,12 +147,5 @@ proof fn sibling_orders_without(child_counts: [Int], at: Int) {
     == factorial(child_counts[at]) * sibling_orders(child_counts.without(at))
 
   spec earlier = child_counts[..child_counts.size - 1]
-  if at < earlier.size {
-    sibling_orders_without(earlier, at)
-    prove child_counts.without(at)[..earlier.size - 1] == earlier.without(at)
-    prove sibling_orders(child_counts.without(at))
-      == factorial(child_counts[earlier.size]) * sibling_orders(earlier.without(at))
-  } else {
-    prove child_counts.without(at) == earlier
-  }
+  if at < earlier.size { sibling_orders_without(earlier, at) }
 }

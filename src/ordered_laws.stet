@@ -41,8 +41,6 @@ pub proof fn one_more_flag(flags: [Bool], at: Int, word: [Int]) {
   } else {
     shared_out(flags[..at + 1]) == word[..node + 1] + [0]
   }
-
-  prove flags[..at + 1][..at] == flags[..at]
 }
 
 pub spec fn code_by_counts(counts: [Int], answers: [Int]) -> [Int] {

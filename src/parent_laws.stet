@@ -64,18 +64,6 @@ pub spec fn is_fault_of_parents(fault: BadParents, parents: [Int?]) -> Bool {
   }
 }
 
-pub proof fn fault_rules_out_a_tree(fault: BadParents, parents: [Int?]) {
-  require is_fault_of_parents(fault, parents)
-
-  claim not form_a_tree(parents)
-
-  if fault is :unknown_parent(node) {
-    prove not reaches_root(parents, node, parents.size) by {
-      unfold reaches_root(parents, node, parents.size) 2
-    }
-  }
-}
-
 // Of the nodes that are left, none has the root or a node that's gone for its parent.
 pub proof fn node_left_is_cut_off(parents: [Int?], gone: [Int], root: Int, node: Int, limit: Int) {
   require node != root, not gone.has(node)
@@ -107,8 +95,6 @@ pub proof fn what_prunes_to_its_root_is_a_tree(parents: [Int?], order: [Int]) {
       pruned_node_reaches_root(parents, order, step, parents.size)
     }
   }
-
-  prove parents.find(none) == root
 }
 
 // A node's parent is pruned after it, so each step up leaves fewer nodes to go through.
@@ -121,9 +107,7 @@ proof fn pruned_node_reaches_root(parents: [Int?], order: [Int], step: Int, limi
 
   if parents[order[step]] is some(parent) {
     prove 0 <= parent < parents.size
-    prove order.has(parent)
     if order.find(parent) is some(later) {
-      prove later > step
       pruned_node_reaches_root(parents, order, later, limit - 1)
     }
   }

@@ -54,12 +54,8 @@ pub fn Postorder.next(edit self) -> Int? {
   }
 
   while @unread < @code.size and not (@path.last() is some(last) and last.children_left == 0) {
-    invariant @code.size - @unread + @path.size == (old self).nodes_left()
-    invariant 0 <= @unread <= @code.size and is_on_course(@code, @path, @unread, @waiting)
-    invariant every at, open in @path {
-      0 <= open.node < @unread and every above in 0..at { @path[above].node < open.node }
-    }
-
+    // Going down to a leaf only opens nodes, and visits none.
+    invariant is_on_course(@code, @path, @unread, @waiting)
     invariant every other: Int {
       (0 <= other < @unread and every open in @path { open.node != other })
         == (old self).has_visited(other)
@@ -67,7 +63,6 @@ pub fn Postorder.next(edit self) -> Int? {
 
     @path.push(OpenNode { node: @unread, children_left: @code[@unread] })
     @unread += 1
-    prove @waiting[..@waiting.size] == @waiting
   }
 
   proof if @unread == @code.size { end_closes_nodes(@code, @path, @waiting) }
@@ -76,7 +71,6 @@ pub fn Postorder.next(edit self) -> Int? {
   proof closing_keeps_course(@code, whole_path, @unread, @waiting)
   if edit @path.last() is some(parent) { parent.children_left -= 1 }
   @waiting = proof_only(@waiting[..@waiting.size - @code[closed.node]] + [closed.node])
-  prove @path == closed_path(whole_path)
   closed.node
 }
 
@@ -126,7 +120,6 @@ proof fn closing_keeps_course(code: [Int], path: [OpenNode], unread: Int, waitin
     and (path.size == 1 or path[path.size - 2].children_left >= 1)
     and is_on_course(code, closed_path(path), unread, others + [node])
 
-  prove unread == after_subtrees(code, node, 1)
   prove is_on_course(code, path[..path.size - 1], node, others)
   if path.size == 1 {
     tree_is_one_subtree(code)
@@ -134,10 +127,5 @@ proof fn closing_keeps_course(code: [Int], path: [OpenNode], unread: Int, waitin
     spec parent = path[path.size - 2]
     spec visited = code[parent.node] - parent.children_left
     subtrees_follow_on(code, parent.node + 1, visited, 1)
-    prove subtree_roots(code, parent.node + 1, visited + 1)
-      == subtree_roots(code, parent.node + 1, visited) + [node]
-    prove closed_path(path)[..path.size - 2] == path[..path.size - 1][..path.size - 2]
-    prove (others + [node])[..others.size - visited] == others[..others.size - visited]
-    prove (others + [node])[others.size - visited..] == others[others.size - visited..] + [node]
   }
 }

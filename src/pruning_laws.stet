@@ -92,10 +92,7 @@ pub proof fn code_counts_children(code: [Int], parents: [Int?], order: [Int], no
   spec nodes = range_list(0, parents.size)
   prove every other in order + nodes { order.count_of(other) == nodes.count_of(other) } by {
     comes_once(order, other)
-    comes_once(nodes, other)
-    prove 0 <= other < parents.size
     prove nodes[other] == other
-    prove order.has(other) and nodes.has(other)
   }
 
   permutation_map(order, nodes, child => parents.get(child) else none)

@@ -108,11 +108,7 @@ proof fn only_one_rotation_is_a_tree(word: [Int], root: Int) {
   claim root_in(word) == root
 
   rotation_is_tree_at_first_lowest(word, root)
-  prove every start in 0..root { not is_tree_code(rotated(word, start)) } by {
-    rotation_is_tree_at_first_lowest(word, start)
-  }
-
-  unfold root_in(word)
+  prove every start in 0..root { not is_tree_code(rotated(word, start)) }
 }
 
 // Returns the word that has `code` from position `root` on, and then round from its start.
@@ -127,7 +123,6 @@ pub proof fn root_is_found(code: [Int], root: Int) {
 
   claim root_in(with_root_at(code, root)) == root
 
-  rotation_is_undone(with_root_at(code, root), code, root)
   only_one_rotation_is_a_tree(with_root_at(code, root), root)
 }
 

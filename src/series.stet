@@ -35,16 +35,10 @@ pub proof fn each_series_counts_once(bounds: [Int], series: [Int]) {
     spec earlier = series[..last]
     spec final = series[last]
     each_series_counts_once(bounds[..last], earlier)
-    prove series == earlier + [final]
     prove every start in all_series(bounds[..last]) {
       range_list(0, bounds[last]).count(answer => start + [answer] == series)
         == Int(start == earlier)
     } by {
-      count_same(
-        range_list(0, bounds[last]),
-        answer => start + [answer] == series,
-        answer => start == earlier and answer == final,
-      )
       range_has_each_once(bounds[last], final)
     }
 
@@ -55,7 +49,6 @@ pub proof fn each_series_counts_once(bounds: [Int], series: [Int]) {
       start => start == earlier,
       1,
     )
-    prove bounds == bounds[..last] + [bounds[last]]
   }
 }
 
@@ -81,8 +74,6 @@ pub proof fn last_answer_multiplies(
   claim ways(bounds + [last_bound], passes) == factor * ways(bounds, may_pass)
 
   spec ends = range_list(0, last_bound).map(answer => [answer])
-  prove (bounds + [last_bound])[..bounds.size] == bounds
-  prove all_series(bounds + [last_bound]) == all_pairs(all_series(bounds), ends)
   count_pairs(all_series(bounds), ends, passes, may_pass, factor)
 }
 
@@ -181,8 +172,6 @@ proof fn pairs_regroup(a: [[Int]], b: [[Int]], c: [[Int]]) {
   if a.last() is some(start) {
     spec earlier = a[..a.size - 1]
     pairs_regroup(earlier, b, c)
-    prove a == earlier + [start]
-    prove all_pairs(a, b) == all_pairs(earlier, b) + b.map(end => start + end)
     start_regroups(start, b, c)
   }
 }

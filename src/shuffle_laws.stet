@@ -37,7 +37,6 @@ pub proof fn orders_are_equally_likely<T: Exact>(items: [T], order: [T]) {
   spec steps = max(items.size - 1, 0)
   spec bounds = shuffle_bounds(items.size)
   ways_to_settle(items, order, steps)
-  prove bounds[..steps] == bounds
   prove every answers in all_series(bounds) {
     agree_from(shuffled(items, answers), order, items.size - steps)
       == (shuffled(items, answers) == order)
@@ -45,11 +44,6 @@ pub proof fn orders_are_equally_likely<T: Exact>(items: [T], order: [T]) {
     last_place_agrees(shuffled(items, answers), order)
   }
 
-  count_same(
-    all_series(bounds),
-    answers => agree_from(shuffled(items, answers), order, items.size - steps),
-    answers => shuffled(items, answers) == order,
-  )
   prove symmetries(order[..items.size - steps]) == 1
   symmetries_ignore_order(order, items)
 }
@@ -70,10 +64,7 @@ proof fn ways_to_settle<T: Exact>(items: [T], order: [T], steps: Int) {
       answers => agree_from(shuffled(items, answers), order, unsettled),
     )
 
-  if steps == 0 {
-    prove all_series(shuffle_bounds(items.size)[..0]) == [[]]
-    prove order[..unsettled] == order
-  } else {
+  if steps > 0 {
     spec bounds = shuffle_bounds(items.size)[..steps - 1]
     spec factor = order[..unsettled + 1].count_of(order[unsettled])
     ways_to_settle(items, order, steps - 1)
@@ -93,8 +84,6 @@ proof fn ways_to_settle<T: Exact>(items: [T], order: [T], steps: Int) {
       factor,
     )
     prove shuffle_bounds(items.size)[..steps] == bounds + [unsettled + 1]
-    prove order[..unsettled + 1][..unsettled] == order[..unsettled]
-    prove symmetries(order[..unsettled + 1]) == factor * symmetries(order[..unsettled])
   }
 }
 
@@ -116,31 +105,9 @@ proof fn answers_that_settle_a_place<T: Exact>(items: [T], order: [T], start: [I
   prove every answer in 0..place + 1 {
     agree_from(shuffled(items, start + [answer]), order, place)
       == (is_on_course and so_far.get(answer) == some(wanted))
-  } by {
-    prove (start + [answer])[..start.size] == start
-    prove shuffled(items, start + [answer]) == so_far.swapped(place, answer)
-    swap_settles(so_far, order, place, answer)
   }
 
-  count_same(
-    range_list(0, place + 1),
-    answer => agree_from(shuffled(items, start + [answer]), order, place),
-    answer => is_on_course and so_far.get(answer) == some(wanted),
-  )
-  if is_on_course {
-    count_positions(so_far, wanted, place + 1)
-    starts_have_the_same_items(so_far, order, place + 1, wanted)
-  }
-}
-
-proof fn swap_settles<T: Exact>(items: [T], order: [T], place: Int, chosen: Int) {
-  require 0 <= chosen <= place < items.size, items.size == order.size
-
-  claim agree_from(items.swapped(place, chosen), order, place)
-    == (agree_from(items, order, place + 1) and items[chosen] == order[place])
-
-  prove items.swapped(place, chosen)[place..] == [items[chosen]] + items[place + 1..]
-  prove order[place..] == [order[place]] + order[place + 1..]
+  if is_on_course { count_positions(so_far, wanted, place + 1) }
 }
 
 proof fn count_positions<T: Exact>(items: [T], wanted: T, end: Int) {
@@ -150,22 +117,10 @@ proof fn count_positions<T: Exact>(items: [T], wanted: T, end: Int) {
     == items[..end].count_of(wanted)
 }
 
-proof fn starts_have_the_same_items<T: Exact>(a: [T], b: [T], end: Int, item: T) {
-  require is_permutation(a, b), agree_from(a, b, end)
-
-  claim a[..end].count_of(item) == b[..end].count_of(item)
-
-  permutation_count_of(a, b, item)
-  count_of_concat(a[..end], a[end..], item)
-  count_of_concat(b[..end], b[end..], item)
-}
-
 proof fn last_place_agrees<T: Exact>(a: [T], b: [T]) {
   require is_permutation(a, b)
 
   claim agree_from(a, b, min(a.size, 1)) == (a == b)
-
-  if a.size > 0 and agree_from(a, b, 1) { starts_have_the_same_items(a, b, 1, a[0]) }
 }
 
 pub proof fn symmetries_ignore_order<T: Exact>(a: [T], b: [T]) {
@@ -175,11 +130,9 @@ pub proof fn symmetries_ignore_order<T: Exact>(a: [T], b: [T]) {
   claim symmetries(a) == symmetries(b)
 
   if a.last() is some(last) {
-    prove b.has(last)
     if b.find(last) is some(at) {
       symmetries_without(b, at)
       symmetries_ignore_order(a[..a.size - 1], b.without(at))
-      permutation_count_of(a, b, last)
     }
   }
 }
@@ -192,12 +145,8 @@ proof fn symmetries_without<T: Exact>(items: [T], at: Int) {
   spec earlier = items[..items.size - 1]
   if at < earlier.size {
     symmetries_without(earlier, at)
-    prove items.without(at)[..earlier.size - 1] == earlier.without(at)
     prove symmetries(items.without(at))
       == items.without(at).count_of(items[earlier.size]) * symmetries(earlier.without(at))
-    cases items[at] == items[earlier.size]
-  } else {
-    prove items.without(at) == earlier
   }
 }
 
@@ -213,7 +162,6 @@ pub proof fn flags_are_equally_likely(flags: [Bool], set: Int) {
   sorted_flags_are_set(flags.size, set)
   flags_are_set_or_clear(flags)
   flags_are_set_or_clear(sorted)
-  prove is_permutation(flags, sorted)
   orders_are_equally_likely(sorted, flags)
 }
 
@@ -222,10 +170,7 @@ pub proof fn sorted_flags_are_set(size: Int, set: Int) {
 
   claim sorted_flags(size, set).count(flag => flag) == min(size, set)
 
-  if size > 0 {
-    sorted_flags_are_set(size - 1, set)
-    prove sorted_flags(size, set) == sorted_flags(size - 1, set) + [size - 1 < set]
-  }
+  if size > 0 { sorted_flags_are_set(size - 1, set) }
 }
 
 proof fn flags_are_set_or_clear(flags: [Bool]) {

@@ -86,27 +86,51 @@ so its first draw can't reach every tree of more than about 36 nodes, or 16 if t
 
 ## What's proved
 
-- A drawn tree of any kind is a tree, and has exactly the size or the counts that you asked for.
-- A draw is refused exactly when the size is less than 1, a count is negative, there would be more
-  than 2^48 nodes, or the leaves don't match the other counts. The check of the counts works out the
-  exact surplus or shortage.
-- `decode` accepts exactly the codes of trees, and `encode` gives the same code back. Decoding a
-  tree's code gives the same tree.
-- A labeled tree's code follows Prüfer's rule, and different codes give different parents.
-- Of the n rotations of a shuffled code, exactly one is a tree, and that's the one that's taken.
+- **Size and counts.** A drawn tree of any kind is a tree, and has exactly the size or the counts
+  that you asked for.
+- **Equal likelihood,** at every size, for all six draws. A draw asks its source for a series of
+  numbers whose bounds depend only on the request, so it never retries. Every tree that fits the
+  request comes from the same number of those series, which isn't 0. proved.stet states this.
+- **Refusals.** A draw is refused exactly when the size is less than 1, a count is negative, there
+  would be more than 2^48 nodes, or the leaves don't match the other counts. It names the first
+  fault, gives the exact surplus or shortage, and leaves the source as it was. The counts of a tree
+  that exists are never refused.
+- **Codes.** `decode` accepts exactly the codes of trees, and `encode` gives the same code back.
+  Decoding a tree's code gives the same tree. A labeled tree's code follows Prüfer's rule, and
+  different codes give different parents.
+- **Folds.** A fold that succeeds builds each node once, from what was built for that node's own
+  children, in order or on their own sides, and returns what was built for the root.
+- **`shape_of`** returns a tree whose nodes have the same children as yours, all the way down.
+- **`from_parents`** accepts exactly the lists that have one root which every node leads to, and any
+  fault that it names is real. **`edges`** has each parent and child once, in order of the children.
+- **Depth.** Drawing from an `Rng`, `decode`, `from_parents`, folding, and a labeled tree's `encode`
+  and `edges` always end, and don't recurse or panic.
 
-The proofs are about calls that return, so they don't cover running out of memory. That a source's
-answer is in range is checked on every call, and a draw panics if it isn't.
+### Where the proofs stop
+
+- They don't cover running out of memory, or a source or a function of yours that panics or never
+  returns. That a source's answer is in range is checked on every call, and a draw panics if it isn't.
+- They take it that your source gives each series equally often.
+- The claims about a source's answers are proved for a wrapper that logs them, in a field that no
+  code can read. They say nothing of a bare `Rng`, so `stet prove` notes that they're empty in the
+  demo and the benchmark. But a draw is the same code for every source, and can't tell them apart.
+- In the same way, the folds and `shape_of` are proved for sample types, and `shape_of` for functions
+  that have no effects.
+- A claim can't see the calls of your function, so those of a fold are about a one-line helper that
+  calls it. That nothing else calls it is only tested.
 
 ## What's only tested
 
-- **That trees are equally likely.** Each draw is given every possible series of answers, for all
-  sizes and counts up to between 4 and 7 nodes, and has to give each tree equally often, from a fixed
-  number of answers. Trees of up to 9 nodes from an `Rng` pass a chi-square test.
-- **That `fold`, `shape_of` and `edges` keep the tree's shape.** They're compared with plain recursive
-  versions and with examples.
-- **That `from_parents` accepts every tree,** which fault it or `decode` names, and that a draw passes
-  its refusal on unchanged.
-- **Depth and speed.** test/large.sh draws, encodes, decodes and folds trees of two million nodes,
-  including a path and a star. In bench/main.stet, drawing ten million nodes took about half a second
-  for an ordered or a binary tree, and one to two seconds for a labeled one.
+- **That an `Rng` passes its numbers on unchanged, and is fair enough.** Trees of up to 9 nodes pass a
+  chi-square test, and trees of 120,000 have the shares of leaves and sides that fair ones do.
+- **The order of a fold's calls,** beyond children coming before their parent, and that it stops at
+  the first failure.
+- **Which fault `decode` names,** and the wording of the messages.
+- **That `shape_of` ends and doesn't recurse,** on trees that are 200,000 nodes deep.
+- **Speed.** test/large.sh draws, encodes, decodes and folds trees of two million nodes, including a
+  path and a star. In bench/main.stet, drawing ten million nodes took about half a second or less for
+  an ordered or a binary tree, and at most two seconds for a labeled one.
+
+The tests also check the proofs' definitions from outside. They give each draw every possible series
+of answers, for up to between 4 and 7 nodes, and compare the folds and codes with plain recursive
+versions and with examples.

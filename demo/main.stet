@@ -5,9 +5,9 @@ import randomtrees { BinaryTree, LabeledTree, OrderedTree }
 
 type Expression = number(Int) | negate(Expression) | add(Expression, Expression)
 
-// Returns an expression with exactly 5 numbers, 2 negations and 4 additions.
-fn draw_expression(edit rng: random.Rng) -> Expression {
-  shape = OrderedTree.draw_with_counts([5, 2, 4], edit rng)
+// Returns an expression with exactly these counts of numbers, negations and additions.
+fn draw_expression(counts: [Int; 3], edit rng: random.Rng) -> Expression {
+  shape = OrderedTree.draw_with_counts(counts, edit rng)
   shape.fold<Expression>((_, operands) => match operands {
     [] => :number(rng.between(1, 9))
     [a] => :negate(a)
@@ -32,7 +32,7 @@ fn main() {
   }
 
   var rng = random.new(seed)
-  Console.print("expression: {written(draw_expression(edit rng))}")
+  Console.print("expression: {written(draw_expression([5, 2, 4], edit rng))}")
 
   binary = BinaryTree.draw(6, edit rng)
   picture = binary.fold<Text>((_, left, right) => "({left else "."} {right else "."})")

@@ -12,3 +12,32 @@ test "the demo prints the same trees each time" {
     "refused: the counts have 2 leaves too many to form a tree",
   ]
 }
+
+// Returns how many numbers, negations and additions there are.
+fn counts_in(expression: Expression) -> [Int; 3] {
+  var counts = [0, 0, 0], unvisited = List<read Expression>()
+  unvisited.push(expression)
+  while unvisited.pop() is some(part) {
+    match part {
+      :number(_) => counts[0] += 1
+      :negate(a) => {
+        counts[1] += 1
+        unvisited.push(a)
+      }
+      :add(a, b) => {
+        counts[2] += 1
+        unvisited.push(a)
+        unvisited.push(b)
+      }
+    }
+  }
+
+  counts
+}
+
+// Users copy the demo's fold, and give it larger counts.
+test "a large expression is drawn in good time" {
+  counts = each([1, 99_999, 0], [50_000, 0, 49_999])
+  var rng = random.new(1)
+  expect counts_in(draw_expression(counts, edit rng)) == counts
+}

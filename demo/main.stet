@@ -3,7 +3,8 @@
 import random
 import randomtrees { BinaryTree, LabeledTree, OrderedTree }
 
-type Expression = number(Int) | negate(Expression) | add(Expression, Expression)
+// It's unique, so a fold that copied a subtree, which is slow in a large tree, wouldn't compile.
+unique type Expression = number(Int) | negate(Expression) | add(Expression, Expression)
 
 // Returns an expression with exactly these counts of numbers, negations and additions.
 fn draw_expression(counts: [Int; 3], edit rng: random.Rng) -> Expression {

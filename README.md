@@ -45,6 +45,10 @@ demo/main.stet draws an arithmetic expression, a binary tree and a network. Run 
 In the first two, `node` is the position in preorder. A fold builds children before their parent, and
 stops if your function fails.
 
+Move the children into their parent, with `take` and `remove` as the demo does. A pattern such as
+`[a, b] => :add(a, b)` copies both subtrees, and then a deep tree of 40,000 nodes takes 20 seconds.
+If your type is a `unique type`, such a copy won't compile.
+
 | Call | What it does |
 |-|-|
 | `draw(size, edit source)` | Draws a tree with `size` nodes, counting the leaves. |

@@ -9,10 +9,10 @@ unique type Expression = number(Int) | negate(Expression) | add(Expression, Expr
 // Returns an expression with exactly these counts of numbers, negations and additions.
 fn draw_expression(counts: [Int; 3], edit rng: random.Rng) -> Expression {
   shape = OrderedTree.draw_with_counts(counts, edit rng)
-  shape.fold<Expression>((_, operands) => match operands {
-    [] => :number(rng.between(1, 9))
-    [a] => :negate(a)
-    [a, b] => :add(a, b)
+  shape.fold<Expression>((_, take operands) => match operands.size {
+    0 => :number(rng.between(1, 9))
+    1 => :negate(operands.remove(0))
+    2 => :add(operands.remove(0), operands.remove(0))
     else => panic("the counts have no node with more than 2 children")
   })
 }

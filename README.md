@@ -101,7 +101,7 @@ so its first draw can't reach every tree of more than about 36 nodes, or 16 if t
   that exists are never refused.
 - **Codes.** `decode` accepts exactly the codes of trees, and `encode` gives the same code back.
   Decoding a tree's code gives the same tree. A labeled tree's code follows Prüfer's rule, and
-  different codes give different parents.
+  different codes give different parents. Any fault that `decode` names is real.
 - **Folds.** A fold that succeeds builds each node once, from what was built for that node's own
   children, in order or on their own sides, and returns what was built for the root.
 - **`shape_of`** returns a tree whose nodes have the same children as yours, all the way down.
@@ -129,7 +129,7 @@ so its first draw can't reach every tree of more than about 36 nodes, or 16 if t
   chi-square test, and trees of 120,000 have the shares of leaves and sides that fair ones do.
 - **The order of a fold's calls,** beyond children coming before their parent, and that it stops at
   the first failure.
-- **Which fault `decode` names,** and the wording of the messages.
+- **The wording of the messages.**
 - **That `shape_of` ends and doesn't recurse,** on trees that are 200,000 nodes deep.
 - **Speed.** test/large.sh draws, encodes, decodes and folds trees of two million nodes, including a
   path and a star. In bench/main.stet, drawing ten million nodes took about half a second or less for

@@ -6,7 +6,7 @@ import ./counts {
 }
 import ./ordered { OrderedTree }
 import ./postorder { Postorder }
-import ./preorder { BadCode, after_subtrees, is_tree_code }
+import ./preorder { BadCode, after_subtrees, is_fault_of_code, is_tree_code }
 import ./rotation { root_position }
 import ./series { same_bounds }
 import ./shuffle_laws { shuffle_bounds }
@@ -126,6 +126,7 @@ pub fn BinaryTree.encode(self) -> List<Branches> { @code }
 pub fn BinaryTree.decode(code: [Branches]) -> BinaryTree fails BadCode {
   claim succeeds == is_tree_code(children_in(code))
   claim if succeeds { result.encode() == code }
+  claim if fails fault { is_fault_of_code(fault, children_in(code)) }
 
   preorder.check_code(child_counts(code))
   BinaryTree { code: copy code }

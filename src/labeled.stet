@@ -272,6 +272,9 @@ pub fn LabeledTree.decode(code: [Int]) -> LabeledTree fails BadCode {
   claim never panics
   claim succeeds == code.all(node => 0 <= node <= code.size)
   claim if succeeds { result.encode() == code }
+  claim if fails fault {
+    fault is :out_of_range(at) and 0 <= at < code.size and not (0 <= code[at] <= code.size)
+  }
 
   if code.find_where(node => not (0 <= node <= code.size)) is some(at) { fail :out_of_range(at) }
   from_code(code)

@@ -7,7 +7,7 @@ import ./counts {
 }
 import ./ordered_laws { code_by_counts, code_by_size, one_more_flag, shared_out, tree_code_from }
 import ./postorder { Postorder }
-import ./preorder { BadCode, after_subtrees, is_tree_code }
+import ./preorder { BadCode, after_subtrees, is_fault_of_code, is_tree_code }
 import ./rotation { is_balanced, root_position }
 import ./shuffle_laws { shuffle_bounds }
 import ./source { Source, answers_between, shuffle, shuffled_flags, was_asked }
@@ -95,6 +95,7 @@ pub fn OrderedTree.encode(self) -> List<Int> { @code }
 pub fn OrderedTree.decode(code: [Int]) -> OrderedTree fails BadCode {
   claim succeeds == is_tree_code(code)
   claim if succeeds { result.encode() == code }
+  claim if fails fault { is_fault_of_code(fault, code) }
 
   preorder.check_code(code)
   OrderedTree { code: copy code }

@@ -60,7 +60,12 @@ pub spec fn is_fault_of_parents(fault: BadParents, parents: [Int?]) -> Bool {
     :unknown_parent(node) => 0 <= node < parents.size
       and parents[node] is some(parent)
       and not (0 <= parent < parents.size)
-    :cut_off(node) => 0 <= node < parents.size and not reaches_root(parents, node, parents.size)
+    // No path up stops at an unknown parent, so one that never gets to a root is caught in a cycle.
+    :cut_off(node) => 0 <= node < parents.size
+      and not reaches_root(parents, node, parents.size)
+      and every entry in parents {
+        if entry is some(parent) { 0 <= parent < parents.size }
+      }
   }
 }
 

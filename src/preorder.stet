@@ -24,8 +24,26 @@ pub spec fn is_tree_code(code: [Int]) -> Bool {
     and every node in 0..code.size { code[..node].sum() >= node }
 }
 
+// What `fault` says of `code` is true.
+pub spec fn is_fault_of_code(fault: BadCode, code: [Int]) -> Bool {
+  match fault {
+    :out_of_range(at) => 0 <= at < code.size and code[at] < 0
+    :goes_on(at) => 0 <= at < code.size and is_tree_code(code[..at])
+    :ends_early => wants_more_nodes(code)
+  }
+}
+
+// Some start of `code` is a tree so far, but needs more nodes than the whole code has.
+spec fn wants_more_nodes(code: [Int]) -> Bool {
+  any end in 0..=code.size {
+    1 + code[..end].sum() > code.size
+      and every node in 0..end { code[node] >= 0 and code[..node].sum() >= node }
+  }
+}
+
 pub fn check_code(code: [Int]) fails BadCode {
   claim succeeds == is_tree_code(code)
+  claim if fails fault { is_fault_of_code(fault, code) }
 
   var open_places = 1
   for node, children in code {

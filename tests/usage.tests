@@ -1,6 +1,6 @@
 // These tests see only what the package's users do.
 import random
-import randomtrees { BinaryTree, LabeledTree, OrderedTree, Refusal, Source }
+import randomtrees { BadCode, BadParents, BinaryTree, LabeledTree, OrderedTree, Refusal, Source }
 
 // Draws 100 times for each tree, and applies Pearson's test. The limit is five standard deviations.
 fn expect_even<T: Key + Copy + Owned>(trees: Int, draw: fn(edit random.Rng) -> T) {
@@ -123,4 +123,18 @@ test "the shape of a very deep binary tree can be read" {
   for _ in 1..200_000 { chain = Chain { next: Box.of(chain) } }
   code = BinaryTree.shape_of(chain, node => node.other, node => node.next).encode()
   expect code.size == 200_000 and code.count(node => node == :right) == 199_999
+}
+
+test "the faults of a code read well" {
+  expect "{BadCode.out_of_range(3)}" == "the number at position 3 of the code is out of range"
+  expect "{BadCode.ends_early}" == "the code ends before its tree does"
+  expect "{BadCode.goes_on(4)}" == "the code goes on at position 4, after its tree has ended"
+}
+
+test "the faults of a list of parents read well" {
+  expect "{BadParents.no_root}" == "no node is the root"
+  expect "{BadParents.second_root(3)}" == "node 3 is a second root"
+  expect "{BadParents.unknown_parent(4)}" == "the parent of node 4 isn't a node"
+  expect "{BadParents.cut_off(5)}"
+    == "the ancestors of node 5 form a cycle, and don't reach the root"
 }

@@ -95,6 +95,7 @@ so its first draw can't reach every tree of more than about 36 nodes, or 16 if t
 - **Equal likelihood,** at every size, for all six draws. A draw asks its source for a series of
   numbers whose bounds depend only on the request, so it never retries. Every tree that fits the
   request comes from the same number of those series, which isn't 0. proved.stet states this.
+- **An `Rng`** gives the same numbers as a source as it does by itself.
 - **Refusals.** A draw is refused exactly when the size is less than 1, a count is negative, there
   would be more than 2^48 nodes, or the leaves don't match the other counts. It names the first
   fault, gives the exact surplus or shortage, and leaves the source as it was. The counts of a tree
@@ -125,8 +126,8 @@ so its first draw can't reach every tree of more than about 36 nodes, or 16 if t
 
 ## What's only tested
 
-- **That an `Rng` passes its numbers on unchanged, and is fair enough.** Trees of up to 9 nodes pass a
-  chi-square test, and trees of 120,000 have the shares of leaves and sides that fair ones do.
+- **That an `Rng` is fair enough.** Trees of up to 9 nodes pass a chi-square test, and trees of 120,000
+  have the shares of leaves and sides that fair ones do.
 - **The order of a fold's calls,** beyond children coming before their parent, and that it stops at
   the first failure.
 - **The wording of the messages.**

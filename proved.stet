@@ -232,3 +232,12 @@ pub fn folds_end(ordered_tree: OrderedTree, binary_tree: BinaryTree, labeled_tre
   _ = labeled_tree.encode()
   _ = labeled_tree.edges()
 }
+
+// As a source, an Rng gives just the number that it would by itself, and moves on just as far.
+pub fn rng_is_passed_on(edit source: random.Rng, edit twin: random.Rng, bound: Int) -> (Int, Int) {
+  require bound >= 1
+
+  claim if identical(old source, old twin) { result.0 == result.1 and identical(source, twin) }
+
+  (Source.below(edit source, bound), random.Rng.below(edit twin, bound))
+}

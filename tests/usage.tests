@@ -94,6 +94,30 @@ test "a labeled fold stops at its first failure" {
   expect visited == [1, 2, 0]
 }
 
+test "a fold of any tree stops at the node that fails" (seed: Int, extra: u8) {
+  size = 1 + Int(extra)
+  var rng = random.new(seed), visited = List<Int>()
+  failing = rng.below(size)
+
+  // The first two kinds go in postorder.
+  ordered = OrderedTree.draw(size, edit rng)
+  postorder = ordered.fold<List<Int>>((node, below) => below.join([]) + [node].list())
+  expect ordered.fold<Int>((node, _) => visit(edit visited, node, failing)) fails Stopped {}
+  expect postorder.starts_with(visited) and visited.last() == failing
+
+  visited.clear()
+  binary = BinaryTree.draw(size, edit rng)
+  binary_postorder =
+    binary.fold<List<Int>>((node, left, right) => (left else []) + (right else []) + [node].list())
+  expect binary.fold<Int>((node, _, _) => visit(edit visited, node, failing)) fails Stopped {}
+  expect binary_postorder.starts_with(visited) and visited.last() == failing
+
+  visited.clear()
+  labeled = LabeledTree.draw(size, edit rng)
+  expect labeled.fold<Int>((node, _) => visit(edit visited, node, failing)) fails Stopped {}
+  expect visited.find(failing) == visited.size - 1
+}
+
 // The folds' claims are about a helper's calls, and wouldn't see a call that went round it.
 test "a fold calls your function once for each node of a large tree" {
   size = 20_000

@@ -131,7 +131,7 @@ so its first draw can't reach every tree of more than about 36 nodes, or 16 if t
 - **The order of a fold's calls,** beyond children coming before their parent, and that it stops at
   the first failure.
 - **The wording of the messages.**
-- **That `shape_of` ends and doesn't recurse,** on trees that are 200,000 nodes deep.
+- **That `shape_of` ends and doesn't recurse,** on trees that are two million nodes deep or wide.
 - **Speed.** test/large.sh draws, encodes, decodes and folds trees of two million nodes, including a
   path and a star. In bench/main.stet, drawing ten million nodes took about half a second or less for
   an ordered or a binary tree, and at most two seconds for a labeled one.

@@ -3,6 +3,13 @@
 import random
 import randomtrees { BinaryTree, LabeledTree, OrderedTree }
 
+unique type Nest { inside: List<Nest> }
+unique type Fork { left: Box<Fork>?, right: Box<Fork>? }
+
+fn boxed(take fork: Fork?) -> Box<Fork>? {
+  if take fork is some(child) { Box.of(child) } else { none }
+}
+
 fn timed<T, E>(step: Str, work: fn() -> T fails E) -> T fails E {
   start = Clock.monotonic()
   outcome = work()
@@ -13,21 +20,31 @@ fn timed<T, E>(step: Str, work: fn() -> T fails E) -> T fails E {
 fn try_ordered(size: Int, tree: OrderedTree) {
   decoded = timed("  encode and decode", () => OrderedTree.decode(tree.encode()))
   nodes = timed("  fold", () => tree.fold<Int>((_, sizes) => 1 + sizes.sum()))
-  if decoded != tree or nodes != size { panic("an ordered tree came out wrong") }
+  nest = tree.fold<Nest>((_, take inside) => Nest { inside })
+  shape = timed("  shape of", () => OrderedTree.shape_of(nest, node => node.inside))
+  if decoded != tree or shape != tree or nodes != size { panic("an ordered tree came out wrong") }
 }
 
 fn try_binary(size: Int, tree: BinaryTree) {
   decoded = timed("  encode and decode", () => BinaryTree.decode(tree.encode()))
   nodes =
     timed("  fold", () => tree.fold<Int>((_, left, right) => 1 + (left else 0) + (right else 0)))
-  if decoded != tree or nodes != size { panic("a binary tree came out wrong") }
+  fork =
+    tree.fold<Fork>((_, take left, take right) => Fork { left: boxed(left), right: boxed(right) })
+
+  shape =
+    timed("  shape of", () => BinaryTree.shape_of(fork, node => node.left, node => node.right))
+  if decoded != tree or shape != tree or nodes != size { panic("a binary tree came out wrong") }
 }
 
 fn try_labeled(size: Int, tree: LabeledTree) {
   decoded = timed("  encode and decode", () => LabeledTree.decode(tree.encode()))
   rebuilt = timed("  from parents", () => LabeledTree.from_parents(tree.parents()))
   nodes = timed("  fold", () => tree.fold<Int>((_, sizes) => 1 + sizes.sum()))
-  if decoded != tree or rebuilt != tree or nodes != size { panic("a labeled tree came out wrong") }
+  edges = timed("  edges", () => tree.edges())
+  if decoded != tree or rebuilt != tree or nodes != size or edges.size != size - 1 {
+    panic("a labeled tree came out wrong")
+  }
 }
 
 fn main() -> u8 {

@@ -11,6 +11,14 @@
   root of a tree that was drawn by size gives every unrooted tree equally often.
 - **Are the nodes of a binary tree its forks, or all of them?** All of them, and an only child is
   either a left or a right one. A full binary tree is one whose counts have no only children.
+- **Should a source be able to run out?** Here it can't fail, so one that reads a fuzzer's bytes has
+  to make up answers when they end, which isn't fair, or panic. Otherwise a draw could fail with the
+  source's own failure.
+- **Should `OrderedTree.shape_of` take children that aren't stored in a list?** Here it borrows a
+  list, so it can't read a variant such as `add(Expression, Expression)`, though a fold can build
+  one. It could ask for a node's children one at a time instead.
+- **Should `shape_of` have a limit?** Here it has none, so if numbered nodes form a cycle, it runs
+  until memory is gone. With a largest size as an argument, it could fail instead.
 
 ## Rules that must always hold
 1. What I get is a tree, with exactly the number of nodes that I asked for.

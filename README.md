@@ -62,6 +62,8 @@ If your type is a `unique type`, such a copy won't compile.
 - **Counts** form a tree if there's one leaf, plus k - 1 more for each inner node with k children.
   Otherwise a draw fails with a `Refusal`, such as `:leaf_surplus(2)` or `:leaf_shortage(1)`.
 - **A full binary tree** with n forks has the counts `[n + 1, 0, n]`.
+- **`shape_of`** borrows a node's children, so an ordered tree has to keep them in a list. It doesn't
+  look for cycles, and runs out of memory if your nodes have one.
 - **For an unrooted labeled tree,** draw by size, and ignore the direction of `edges()`.
 - **A Prüfer sequence** here has n - 1 numbers, and ends with the root. To decode the usual one, of
   n - 2 numbers from 0 to n - 1, add n - 1 to its end.

@@ -233,6 +233,19 @@ pub fn folds_end(ordered_tree: OrderedTree, binary_tree: BinaryTree, labeled_tre
   _ = labeled_tree.edges()
 }
 
+// Numbered nodes can have any links at all, so these include every cycle.
+pub fn shapes_end(root: Int, children: [List<Int>], lefts: [Int?], rights: [Int?]) {
+  claim never panics
+  claim terminates
+
+  _ = OrderedTree.shape_of(root, node => children.get(node) else [])
+  _ = BinaryTree.shape_of(
+    root,
+    node => lefts.get(node) else none,
+    node => rights.get(node) else none,
+  )
+}
+
 // As a source, an Rng gives just the number that it would by itself, and moves on just as far.
 pub fn rng_is_passed_on(edit source: random.Rng, edit twin: random.Rng, bound: Int) -> (Int, Int) {
   require bound >= 1

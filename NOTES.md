@@ -17,8 +17,6 @@
 - **Should `OrderedTree.shape_of` take children that aren't stored in a list?** Here it borrows a
   list, so it can't read a variant such as `add(Expression, Expression)`, though a fold can build
   one. It could ask for a node's children one at a time instead.
-- **Should `shape_of` have a limit?** Here it has none, so if numbered nodes form a cycle, it runs
-  until memory is gone. With a largest size as an argument, it could fail instead.
 
 ## Rules that must always hold
 1. What I get is a tree, with exactly the number of nodes that I asked for.
@@ -29,6 +27,10 @@
 5. Counts are refused only if no tree has them, or no list could hold it, and I'm told how many
    leaves too many or too few I gave.
 6. A draw never starts again, and no tree is too deep for the package.
+7. Reading a shape always ends if my functions do, with my tree's exact shape or with a failure that's
+   true of my tree. Its time and memory grow only with the smaller of my limit and my tree.
+8. If I fold a drawn ordered or binary tree into my own type, and read it back with a limit of its
+   size or more, I get the tree that was drawn.
 
 ## Other rules
 - A refused draw takes nothing from the source.

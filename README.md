@@ -56,14 +56,17 @@ If your type is a `unique type`, such a copy won't compile.
 | `tree.size()` | Returns the number of nodes. |
 | `tree.fold<T>(build)` | Builds a `T` from the leaves up. |
 | `tree.encode()`, `decode(code)` | Turn a tree into its code and back. `decode` fails with `BadCode`. |
-| `OrderedTree.shape_of(root, children_of)`, `BinaryTree.shape_of(root, left_of, right_of)` | Return the shape of a tree of your own, which you can then encode. |
+| `OrderedTree.shape_of(root, limit, children_of)`, `BinaryTree.shape_of(root, limit, left_of, right_of)` | Return the shape of a tree of your own, which you can then encode. They fail with `BadShape`. |
 | `LabeledTree.from_parents(parents)`, `tree.parents()`, `tree.edges()` | Turn a list of parents into a labeled tree, and a tree into parents or `(parent, child)` pairs. `from_parents` fails with `BadParents`. |
 
 - **Counts** form a tree if there's one leaf, plus k - 1 more for each inner node with k children.
   Otherwise a draw fails with a `Refusal`, such as `:leaf_surplus(2)` or `:leaf_shortage(1)`.
 - **A full binary tree** with n forks has the counts `[n + 1, 0, n]`.
-- **`shape_of`** borrows a node's children, so an ordered tree has to keep them in a list. It doesn't
-  look for cycles, and runs out of memory if your nodes have one.
+- **`shape_of`** borrows a node's children, so an ordered tree has to keep them in a list.
+- **The limit** is the most nodes that you'll accept. A larger tree fails with `:over_limit(limit)`,
+  and so does any tree if the limit is below 1. A node that's reached twice counts twice, so a cycle
+  fails in the same way, and isn't told apart from a large tree. Time and memory grow only with the
+  smaller of the limit and the tree, so choose a limit that fits in memory.
 - **For an unrooted labeled tree,** draw by size, and ignore the direction of `edges()`.
 - **A Prüfer sequence** here has n - 1 numbers, and ends with the root. To decode the usual one, of
   n - 2 numbers from 0 to n - 1, add n - 1 to its end.

@@ -234,16 +234,17 @@ pub fn folds_end(ordered_tree: OrderedTree, binary_tree: BinaryTree, labeled_tre
 }
 
 // Numbered nodes can have any links at all, so these include every cycle.
-pub fn shapes_end(root: Int, children: [List<Int>], lefts: [Int?], rights: [Int?]) {
+pub fn shapes_end(root: Int, limit: Int, children: [List<Int>], lefts: [Int?], rights: [Int?]) {
   claim never panics
   claim terminates
 
-  _ = OrderedTree.shape_of(root, node => children.get(node) else [])
+  _ = OrderedTree.shape_of(root, limit, node => children.get(node) else []) catch _ {}
   _ = BinaryTree.shape_of(
     root,
+    limit,
     node => lefts.get(node) else none,
     node => rights.get(node) else none,
-  )
+  ) catch _ {}
 }
 
 // As a source, an Rng gives just the number that it would by itself, and moves on just as far.

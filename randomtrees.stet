@@ -7,6 +7,7 @@ import ./src/counts
 import ./src/labeled
 import ./src/ordered
 import ./src/preorder
+import ./src/shapes
 import ./src/source
 
 // A tree in which a node has any number of children, and their order matters.
@@ -29,6 +30,9 @@ pub type Refusal = counts.Refusal
 
 // Why a list isn't the code of a tree.
 pub type BadCode = preorder.BadCode
+
+// Why the shape of a tree of your own couldn't be read.
+pub type BadShape = shapes.BadShape
 
 // Why a list of parents isn't a tree.
 pub type BadParents = labeled.BadParents

@@ -21,7 +21,7 @@ fn try_ordered(size: Int, tree: OrderedTree) {
   decoded = timed("  encode and decode", () => OrderedTree.decode(tree.encode()))
   nodes = timed("  fold", () => tree.fold<Int>((_, sizes) => 1 + sizes.sum()))
   nest = tree.fold<Nest>((_, take inside) => Nest { inside })
-  shape = timed("  shape of", () => OrderedTree.shape_of(nest, node => node.inside))
+  shape = timed("  shape of", () => OrderedTree.shape_of(nest, size, node => node.inside))
   if decoded != tree or shape != tree or nodes != size { panic("an ordered tree came out wrong") }
 }
 
@@ -32,8 +32,10 @@ fn try_binary(size: Int, tree: BinaryTree) {
   fork =
     tree.fold<Fork>((_, take left, take right) => Fork { left: boxed(left), right: boxed(right) })
 
-  shape =
-    timed("  shape of", () => BinaryTree.shape_of(fork, node => node.left, node => node.right))
+  shape = timed(
+    "  shape of",
+    () => BinaryTree.shape_of(fork, size, node => node.left, node => node.right),
+  )
   if decoded != tree or shape != tree or nodes != size { panic("a binary tree came out wrong") }
 }
 

@@ -9,6 +9,7 @@ import ./postorder { Postorder }
 import ./preorder { BadCode, after_subtrees, is_fault_of_code, is_tree_code }
 import ./rotation { root_position }
 import ./series { same_bounds }
+import ./shapes { BadShape, check_room }
 import ./shuffle_laws { shuffle_bounds }
 import ./source { Source, answers_between, asked_in_turn, choose, shuffled_flags, was_asked }
 
@@ -191,17 +192,24 @@ spec fn right_child(code: [Branches], node: Int) -> Int {
   after_subtrees(children_in(code), node + 1, Int(code[node].has_left))
 }
 
-// Returns the shape of a tree of your own, given ways to find a node's children.
+// Returns the shape of a tree of your own, given ways to find a node's children. It fails if the
+// tree has more than `limit` nodes, as one with a cycle does.
 pub fn BinaryTree.shape_of<T>(
   root: T,
+  limit: Int,
   left_of: fn(T) -> read T?,
   right_of: fn(T) -> read T?,
-) -> BinaryTree {
-  claim has_shape(root, left_of, right_of, result.encode(), 0)
+) -> BinaryTree fails BadShape {
+  claim if succeeds {
+    has_shape(root, left_of, right_of, result.encode(), 0) and result.size() <= limit
+  }
 
+  check_room(limit, 0, 1)
   var code = List<Branches>(), unvisited = List<read T>()
   unvisited.push(root)
   while unvisited.pop() is some(node) {
+    decreases limit - code.size
+    invariant code.size + unvisited.size <= limit
     invariant unvisited.size == 1 + children_in(code).sum() - code.size
     invariant every earlier in 0..code.size { children_in(code)[..earlier].sum() >= earlier }
 
@@ -216,7 +224,9 @@ pub fn BinaryTree.shape_of<T>(
     spec position = code.size
     left = left_of(node)
     right = right_of(node)
-    code.push(branches_of(left is not none, right is not none))
+    branches = branches_of(left is not none, right is not none)
+    code.push(branches)
+    check_room(limit, code.size + unvisited.size, branches.children)
     if right is some(child) { unvisited.push(child) }
     if left is some(child) { unvisited.push(child) }
 

@@ -49,7 +49,7 @@ test "a fold gets each node's number and its children, on their own sides" {
 }
 
 fn round_trip(root: Node) -> Node {
-  code = BinaryTree.shape_of(root, node => node.left, node => node.right).encode()
+  code = BinaryTree.shape_of(root, Int.max_value(), node => node.left, node => node.right).encode()
   BinaryTree.decode(code).fold<Node>((_, take left, take right) => Node {
     left: if take left is some(child) { Box.of(child) } else { none },
     right: if take right is some(child) { Box.of(child) } else { none },

@@ -9,6 +9,7 @@ import ./ordered_laws { code_by_counts, code_by_size, one_more_flag, shared_out,
 import ./postorder { Postorder }
 import ./preorder { BadCode, after_subtrees, is_fault_of_code, is_tree_code }
 import ./rotation { is_balanced, root_position }
+import ./shapes { BadShape, check_room }
 import ./shuffle_laws { shuffle_bounds }
 import ./source { Source, answers_between, shuffle, shuffled_flags, was_asked }
 
@@ -133,13 +134,20 @@ pub fn OrderedTree.fold<T: Owned, E>(self, build: fn(Int, take List<T>) -> T fai
   subtrees.pop() else panic("a tree has a root")
 }
 
-// Returns the shape of a tree of your own, given a way to find a node's children.
-pub fn OrderedTree.shape_of<T>(root: T, children_of: fn(T) -> [T]) -> OrderedTree {
-  claim has_shape(root, children_of, result.encode(), 0)
+// Returns the shape of a tree of your own, given a way to find a node's children. It fails if the
+// tree has more than `limit` nodes, as one with a cycle does.
+pub fn OrderedTree.shape_of<T>(root: T, limit: Int, children_of: fn(T) -> [T]) -> OrderedTree
+    fails BadShape {
+  claim if succeeds {
+    has_shape(root, children_of, result.encode(), 0) and result.size() <= limit
+  }
 
+  check_room(limit, 0, 1)
   var code = List<Int>(), unvisited = List<read T>()
   unvisited.push(root)
   while unvisited.pop() is some(node) {
+    decreases limit - code.size
+    invariant code.size + unvisited.size <= limit
     invariant unvisited.size == 1 + code.sum() - code.size
     invariant every earlier in 0..code.size {
       code[earlier] >= 0 and code[..earlier].sum() >= earlier
@@ -156,6 +164,7 @@ pub fn OrderedTree.shape_of<T>(root: T, children_of: fn(T) -> [T]) -> OrderedTre
     spec position = code.size
     children = children_of(node)
     code.push(children.size)
+    check_room(limit, code.size + unvisited.size, children.size)
     for at, child in reverse children {
       invariant unvisited.size == others.size + children.size - at
       invariant every place in 0..others.size { identical(unvisited[place], others[place]) }

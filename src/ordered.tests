@@ -32,7 +32,7 @@ test "a fold goes from left to right, and stops at its first failure" {
 }
 
 test "your own tree comes back from its code" (rose: Rose) {
-  code = OrderedTree.shape_of(rose, node => node.children).encode()
+  code = OrderedTree.shape_of(rose, Int.max_value(), node => node.children).encode()
   expect code == plain_code(rose)
   expect OrderedTree.decode(code).fold<Rose>((_, take children) => Rose { children }) == rose
 }

@@ -1,5 +1,5 @@
 // These tests read the shapes of trees of a user's own, and see only what the package's users do.
-import randomtrees { BinaryTree, OrderedTree }
+import randomtrees { BadShape, BinaryTree, OrderedTree }
 
 // Counts a visit to `node`, and fails the test before a read that has run away can use up memory.
 fn visited(edit visits: Int, node: Int) -> Int {
@@ -11,12 +11,54 @@ fn visited(edit visits: Int, node: Int) -> Int {
 test "reading an ordered cycle stops" {
   children: List<List<Int>> = [[1], [2], [0]]
   var visits = 0
-  _ = OrderedTree.shape_of(0, node => children[visited(edit visits, node)])
+  expect OrderedTree.shape_of(
+    0,
+    1_000_000,
+    node => children[visited(edit visits, node)],
+  ) fails :over_limit(1_000_000)
 }
 
 test "reading a binary cycle stops" {
   lefts: List<Int?> = [1, none]
   rights: List<Int?> = [none, 0]
   var visits = 0
-  _ = BinaryTree.shape_of(0, node => lefts[visited(edit visits, node)], node => rights[node])
+  expect BinaryTree.shape_of(
+    0,
+    1_000_000,
+    node => lefts[visited(edit visits, node)],
+    node => rights[node],
+  ) fails :over_limit(1_000_000)
+}
+
+test "a node that's reached twice counts twice" {
+  children: List<List<Int>> = [[1, 1], [2, 2], []]
+  expect OrderedTree.shape_of(0, 7, node => children[node]).encode() == [2, 2, 0, 0, 2, 0, 0]
+  expect OrderedTree.shape_of(0, 6, node => children[node]) fails :over_limit(6)
+}
+
+test "a lone leaf fits any limit from 1 up" {
+  limit = each(1, Int.max_value())
+  expect OrderedTree.shape_of(0, limit, _ => []).encode() == [0]
+  expect BinaryTree.shape_of(0, limit, _ => none, _ => none).encode() == [:leaf]
+}
+
+test "nothing fits a limit below 1" {
+  limit = each(0, -5, Int.min_value())
+  failure: BadShape = :over_limit(limit)
+  expect OrderedTree.shape_of(0, limit, _ => []) fails given and given == failure
+  expect BinaryTree.shape_of(0, limit, _ => none, _ => none) fails given and given == failure
+}
+
+test "children that are still waiting count toward the limit" {
+  children = List.filled(100_000, 0)
+  var listed = 0
+  expect OrderedTree.shape_of(0, 1_000_000, _ => {
+    expect listed < 1_000_000
+    listed += children.size
+    children
+  }) fails :over_limit(1_000_000)
+}
+
+test "the faults of a shape read well" {
+  expect "{BadShape.over_limit(3)}" == "the tree has more nodes than the limit of 3, or has a cycle"
 }

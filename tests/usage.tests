@@ -137,7 +137,7 @@ test "a very deep tree goes into your own type and back" {
   var rng = random.new(1)
   path = OrderedTree.draw_with_counts([1, 199_999], edit rng)
   nest = path.fold<Nest>((_, take inside) => Nest { inside })
-  expect OrderedTree.shape_of(nest, node => node.inside) == path
+  expect OrderedTree.shape_of(nest, 200_000, node => node.inside) == path
 }
 
 data Chain { next: Box<Chain>? = none, other: Box<Chain>? = none }
@@ -145,7 +145,7 @@ data Chain { next: Box<Chain>? = none, other: Box<Chain>? = none }
 test "the shape of a very deep binary tree can be read" {
   var chain = Chain {}
   for _ in 1..200_000 { chain = Chain { next: Box.of(chain) } }
-  code = BinaryTree.shape_of(chain, node => node.other, node => node.next).encode()
+  code = BinaryTree.shape_of(chain, 200_000, node => node.other, node => node.next).encode()
   expect code.size == 200_000 and code.count(node => node == :right) == 199_999
 }
 

@@ -14,9 +14,6 @@
 - **Should a source be able to run out?** Here it can't fail, so one that reads a fuzzer's bytes has
   to make up answers when they end, which isn't fair, or panic. Otherwise a draw could fail with the
   source's own failure.
-- **Should `OrderedTree.shape_of` take children that aren't stored in a list?** Here it borrows a
-  list, so it can't read a variant such as `add(Expression, Expression)`, though a fold can build
-  one. It could ask for a node's children one at a time instead.
 
 ## Rules that must always hold
 1. What I get is a tree, with exactly the number of nodes that I asked for.
@@ -36,4 +33,7 @@
 - A refused draw takes nothing from the source.
 - Counts may end with zeros. Empty counts, or all zeros, are one leaf short.
 - If counts have several faults, a negative count is reported first, and then a total above 2^48.
+- `shape_by_position` asks for a node's children from the last to the first, each once for a visit.
+- If a tree is too large and also has a negative number of children, the fault that's met first is
+  reported.
 - A size that's allowed but doesn't fit in memory isn't refused. The program runs out of memory.

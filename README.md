@@ -57,19 +57,63 @@ If your type is a `unique type`, such a copy won't compile.
 | `tree.fold<T>(build)` | Builds a `T` from the leaves up. |
 | `tree.encode()`, `decode(code)` | Turn a tree into its code and back. `decode` fails with `BadCode`. |
 | `OrderedTree.shape_of(root, limit, children_of)`, `BinaryTree.shape_of(root, limit, left_of, right_of)` | Return the shape of a tree of your own, which you can then encode. They fail with `BadShape`. |
+| `OrderedTree.shape_by_position(root, limit, count_of, child_at)` | Does the same for children that aren't kept in a list. |
 | `LabeledTree.from_parents(parents)`, `tree.parents()`, `tree.edges()` | Turn a list of parents into a labeled tree, and a tree into parents or `(parent, child)` pairs. `from_parents` fails with `BadParents`. |
 
 - **Counts** form a tree if there's one leaf, plus k - 1 more for each inner node with k children.
   Otherwise a draw fails with a `Refusal`, such as `:leaf_surplus(2)` or `:leaf_shortage(1)`.
 - **A full binary tree** with n forks has the counts `[n + 1, 0, n]`.
-- **`shape_of`** borrows a node's children, so an ordered tree has to keep them in a list.
-- **The limit** is the most nodes that you'll accept. A larger tree fails with `:over_limit(limit)`,
-  and so does any tree if the limit is below 1. A node that's reached twice counts twice, so a cycle
-  fails in the same way, and isn't told apart from a large tree. Time and memory grow only with the
-  smaller of the limit and the tree, so choose a limit that fits in memory.
 - **For an unrooted labeled tree,** draw by size, and ignore the direction of `edges()`.
 - **A Prüfer sequence** here has n - 1 numbers, and ends with the root. To decode the usual one, of
   n - 2 numbers from 0 to n - 1, add n - 1 to its end.
+
+## Reading a shape
+
+To encode a tree of your own, such as an input that failed, read its shape. If its nodes keep their
+children in a list, write `OrderedTree.shape_of(root, 100, folder => folder.inside)`. Otherwise say
+how many children a node has, and which is at each position, counting from 0:
+
+```stet
+import local/randomtrees { OrderedTree }
+
+unique type Expression = number(Int) | negate(Expression) | add(Expression, Expression)
+
+fn operand_count(expression: Expression) -> Int {
+  match expression {
+    :number(_) => 0
+    :negate(_) => 1
+    :add(_, _) => 2
+  }
+}
+
+fn operand(expression: Expression, at: Int) -> read Expression {
+  match expression {
+    :number(_) => panic("a number has no operands")
+    :negate(a) => a
+    :add(a, b) => if at == 0 { a } else { b }
+  }
+}
+
+fn main() {
+  sum: Expression = :add(:negate(:number(1)), :number(2))
+  shape = OrderedTree.shape_by_position(sum, limit: 100, operand_count, operand)
+  Console.print("{shape.encode()}")  // This prints [2, 1, 0, 0].
+
+  // This prints "the tree has more nodes than the limit of 3, or has a cycle".
+  _ = OrderedTree.shape_by_position(sum, limit: 3, operand_count, operand) catch fault {
+    Console.print("{fault}")
+  }
+}
+```
+
+- **The limit** is the most nodes that you'll accept. A larger tree fails with `:over_limit(limit)`,
+  and so does any tree if the limit is below 1.
+- **A node that's reached twice counts twice.** So a cycle fails in the same way, and isn't told apart
+  from a large tree.
+- **Time and memory** grow only with the smaller of the limit and the tree, however many children a
+  node has. A cycle is followed up to the limit, so choose one that fits in memory.
+- **Your nodes** are borrowed, and `child_at` is only asked for positions that a node has. If
+  `count_of` gives a negative number, the call fails with `:negative_children(number)`.
 
 ## Random numbers
 

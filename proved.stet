@@ -234,11 +234,32 @@ pub fn folds_end(ordered_tree: OrderedTree, binary_tree: BinaryTree, labeled_tre
 }
 
 // Numbered nodes can have any links at all, so these include every cycle.
-pub fn shapes_end(root: Int, limit: Int, children: [List<Int>], lefts: [Int?], rights: [Int?]) {
+pub fn shapes_end(
+  root: Int,
+  limit: Int,
+  children: [List<Int>],
+  counts: [Int],
+  links: Map<(Int, Int), Int>,
+  lefts: [Int?],
+  rights: [Int?],
+) {
   claim never panics
   claim terminates
 
   _ = OrderedTree.shape_of(root, limit, node => children.get(node) else []) catch _ {}
+
+  // This would panic if it were asked for a position that a node doesn't have.
+  _ = OrderedTree.shape_by_position(
+    root,
+    limit,
+    node => counts.get(node) else 0,
+    (node, at) => if 0 <= at < (counts.get(node) else 0) {
+      links.get((node, at)) else 0
+    } else {
+      panic("no such position")
+    },
+  ) catch _ {}
+
   _ = BinaryTree.shape_of(
     root,
     limit,

@@ -22,7 +22,18 @@ fn try_ordered(size: Int, tree: OrderedTree) {
   nodes = timed("  fold", () => tree.fold<Int>((_, sizes) => 1 + sizes.sum()))
   nest = tree.fold<Nest>((_, take inside) => Nest { inside })
   shape = timed("  shape of", () => OrderedTree.shape_of(nest, size, node => node.inside))
-  if decoded != tree or shape != tree or nodes != size { panic("an ordered tree came out wrong") }
+  by_position = timed("  shape by position", () => {
+    OrderedTree.shape_by_position(
+      nest,
+      size,
+      node => node.inside.size,
+      (node, at) => node.inside[at],
+    )
+  })
+
+  if decoded != tree or shape != tree or by_position != tree or nodes != size {
+    panic("an ordered tree came out wrong")
+  }
 }
 
 fn try_binary(size: Int, tree: BinaryTree) {

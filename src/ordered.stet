@@ -7,8 +7,9 @@ import ./counts {
 }
 import ./ordered_laws { code_by_counts, code_by_size, one_more_flag, shared_out, tree_code_from }
 import ./postorder { Postorder }
-import ./preorder { BadCode, after_subtrees, is_fault_of_code, is_tree_code }
+import ./preorder { BadCode, is_fault_of_code, is_tree_code }
 import ./rotation { is_balanced, root_position }
+import ./shape_laws { has_shape, is_on_course, listed, visit_keeps_course }
 import ./shapes { BadShape, check_room }
 import ./shuffle_laws { shuffle_bounds }
 import ./source { Source, answers_between, shuffle, shuffled_flags, was_asked }
@@ -145,7 +146,7 @@ pub fn OrderedTree.shape_of<T>(root: T, limit: Int, children_of: fn(T) -> [T]) -
   check_room(limit, 0, 1)
   var code = List<Int>(), unvisited = List<read T>()
   unvisited.push(root)
-  while unvisited.pop() is some(node) {
+  while unvisited.pop() is some(parent) {
     decreases limit - code.size
     invariant code.size + unvisited.size <= limit
     invariant unvisited.size == 1 + code.sum() - code.size
@@ -153,18 +154,11 @@ pub fn OrderedTree.shape_of<T>(root: T, limit: Int, children_of: fn(T) -> [T]) -
       code[earlier] >= 0 and code[..earlier].sum() >= earlier
     }
 
-    // However the code goes on, it has the root's shape if the rest has the unvisited nodes'.
-    invariant every whole: List<Int> {
-      if code.is_prefix_of(whole) and have_shapes(unvisited, children_of, whole, code.size) {
-        has_shape(root, children_of, whole, 0)
-      }
-    }
+    invariant is_on_course(root, children_of, code, unvisited)
 
     spec others = unvisited
-    spec position = code.size
-    children = children_of(node)
-    code.push(children.size)
-    check_room(limit, code.size + unvisited.size, children.size)
+    children = children_of(parent)
+    check_room(limit, code.size + 1 + unvisited.size, children.size)
     for at, child in reverse children {
       invariant unvisited.size == others.size + children.size - at
       invariant every place in 0..others.size { identical(unvisited[place], others[place]) }
@@ -175,58 +169,64 @@ pub fn OrderedTree.shape_of<T>(root: T, limit: Int, children_of: fn(T) -> [T]) -
       unvisited.push(child)
     }
 
-    prove every whole: List<Int> {
-      if code.is_prefix_of(whole) and have_shapes(unvisited, children_of, whole, code.size) {
-        has_shape(node, children_of, whole, position)
-          and have_shapes(others + [node], children_of, whole, position)
-      }
-    } by {
-      prove whole[position] == children.size
-      prove every at, child in children {
-        has_shape(child, children_of, whole, after_subtrees(whole, position + 1, at))
-      } by {
-        prove identical(unvisited[unvisited.size - 1 - at], child)
-      }
-
-      prove every place in 0..others.size {
-        has_shape(
-          others[place],
-          children_of,
-          whole,
-          after_subtrees(whole, position, others.size - place),
-        )
-      } by {
-        prove after_subtrees(whole, position, others.size - place)
-          == after_subtrees(whole, position + 1, unvisited.size - 1 - place)
-        prove identical(unvisited[place], others[place])
-      }
-    }
+    proof visit_keeps_course(root, children_of, code, others + [parent], unvisited)
+    code.push(children.size)
   }
 
   OrderedTree { code }
 }
 
-// `value` has as many children as `node` does, and each has the shape of the one in its place.
-spec fn has_shape<T>(value: T, children_of: fn(T) -> [T], code: [Int], node: Int) -> Bool {
-  decreases max(code.size - node, 0)
-
-  0 <= node < code.size
-    and children_of(value).size == code[node]
-    and every at, child in children_of(value) {
-      has_shape(child, children_of, code, after_subtrees(code, node + 1, at))
-    }
-}
-
-// From the top down, the values of `stack` have the shapes of the subtrees from `start` on.
-spec fn have_shapes<T>(
-  stack: [read T],
-  children_of: fn(T) -> [T],
-  code: [Int],
-  start: Int,
-) -> Bool {
-  every place, value in stack {
-    has_shape(value, children_of, code, after_subtrees(code, start, stack.size - 1 - place))
+// This is `shape_of` for children that aren't kept in a list. You say how many a node has, and
+// which is at each position from 0. It also fails if that number is negative.
+pub fn OrderedTree.shape_by_position<T>(
+  root: T,
+  limit: Int,
+  count_of: fn(T) -> Int,
+  child_at: fn(T, Int) -> read T,
+) -> OrderedTree fails BadShape {
+  claim if succeeds {
+    has_shape(root, node => listed(node, count_of, child_at), result.encode(), 0)
+      and result.size() <= limit
   }
+
+  check_room(limit, 0, 1)
+  var code = List<Int>(), unvisited = List<read T>()
+  unvisited.push(root)
+  while unvisited.pop() is some(parent) {
+    decreases limit - code.size
+    invariant code.size + unvisited.size <= limit
+    invariant unvisited.size == 1 + code.sum() - code.size
+    invariant every earlier in 0..code.size {
+      code[earlier] >= 0 and code[..earlier].sum() >= earlier
+    }
+
+    invariant is_on_course(root, node => listed(node, count_of, child_at), code, unvisited)
+
+    spec others = unvisited
+    count = count_of(parent)
+    if count < 0 { fail :negative_children(count) }
+    check_room(limit, code.size + 1 + unvisited.size, count)
+    for at in reverse 0..count {
+      invariant unvisited.size == others.size + count - at
+      invariant every place in 0..others.size { identical(unvisited[place], others[place]) }
+      invariant every later in at..count {
+        identical(unvisited[others.size + count - 1 - later], child_at(parent, later))
+      }
+
+      unvisited.push(child_at(parent, at))
+    }
+
+    proof visit_keeps_course(
+      root,
+      node => listed(node, count_of, child_at),
+      code,
+      others + [parent],
+      unvisited,
+    )
+    code.push(count)
+  }
+
+  OrderedTree { code }
 }
 
 pub proof fn tree_comes_back_from_its_code(tree: OrderedTree) {

@@ -1,12 +1,15 @@
 // What the ways to read a shape have in common.
 
 // Why the shape of a tree of your own couldn't be read.
-pub type BadShape = over_limit(Int)  // This holds the limit.
+pub type BadShape =
+  | over_limit(Int)         // This holds the limit.
+  | negative_children(Int)  // This holds the number of children that a node said it has.
 
 BadShape is Shown {
   fn text(self) -> Text {
     match self {
       :over_limit(limit) => "the tree has more nodes than the limit of {limit}, or has a cycle"
+      :negative_children(count) => "a node says that its number of children is {count}"
     }
   }
 }

@@ -154,7 +154,12 @@ so its first draw can't reach every tree of more than about 36 nodes, or 16 if t
   different codes give different parents. Any fault that `decode` names is real.
 - **Folds.** A fold that succeeds builds each node once, from what was built for that node's own
   children, in order or on their own sides, and returns what was built for the root.
-- **`shape_of`** returns a tree whose nodes have the same children as yours, all the way down.
+- **Shapes.** Each of the three ways to read one returns a tree within the limit, whose nodes have the
+  same children as yours, all the way down. It fails with `:over_limit`, which holds your limit, only
+  if no tree within that limit has your shape. It fails with `:negative_children` only if one of your
+  nodes gave that negative number, and never succeeds if one would.
+- **Cycles.** However your nodes are linked, reading a shape ends, doesn't recurse or panic, and asks
+  only for positions that a node has.
 - **`from_parents`** accepts exactly the lists that have one root which every node leads to, and any
   fault that it names is real. **`edges`** has each parent and child once, in order of the children.
 - **Depth.** Drawing from an `Rng`, `decode`, `from_parents`, folding, and a labeled tree's `encode`
@@ -168,8 +173,8 @@ so its first draw can't reach every tree of more than about 36 nodes, or 16 if t
 - The claims about a source's answers are proved for a wrapper that logs them, in a field that no
   code can read. They say nothing of a bare `Rng`, so `stet prove` notes that they're empty in the
   demo and the benchmark. But a draw is the same code for every source, and can't tell them apart.
-- In the same way, the folds and `shape_of` are proved for sample types, and `shape_of` for functions
-  that have no effects.
+- In the same way, the folds and the ways to read a shape are proved for sample types, and the latter
+  for functions that have no effects. What's said of cycles is proved for numbered nodes.
 - A claim can't see the calls of your function, so those of a fold are about a one-line helper that
   calls it. That nothing else calls it is only tested.
 
@@ -180,7 +185,6 @@ so its first draw can't reach every tree of more than about 36 nodes, or 16 if t
 - **The order of a fold's calls,** beyond children coming before their parent, and that it stops at
   the first failure.
 - **The wording of the messages.**
-- **That `shape_of` ends and doesn't recurse,** on trees that are two million nodes deep or wide.
 - **Speed.** test/large.sh draws, encodes, decodes and folds trees of two million nodes, including a
   path and a star. In bench/main.stet, drawing ten million nodes took about half a second or less for
   an ordered or a binary tree, and at most two seconds for a labeled one.

@@ -1,6 +1,9 @@
 // Binary trees, in which a node may have a left child, a right child, both or neither.
 
 import ./binary_laws { bounds_by_counts, code_by_counts, code_by_size, paired, with_sides }
+import ./binary_shape_laws {
+  found_nodes_are_there, has_shape, is_on_course, is_over_limit, visit_keeps_course,
+}
 import ./counts {
   Refusal, check_size, describe_a_tree, has_counts, is_fault_of_counts, is_fault_of_size,
 }
@@ -186,7 +189,7 @@ spec fn was_built<T: Owned>(node: Int, value: T) -> Bool {
 }
 
 // A right child comes straight after its parent, or after the subtree of a left one.
-spec fn right_child(code: [Branches], node: Int) -> Int {
+pub spec fn right_child(code: [Branches], node: Int) -> Int {
   require 0 <= node < code.size
 
   after_subtrees(children_in(code), node + 1, Int(code[node].has_left))
@@ -204,6 +207,10 @@ pub fn BinaryTree.shape_of<T>(
     has_shape(root, left_of, right_of, result.encode(), 0) and result.size() <= limit
   }
 
+  claim if fails fault {
+    fault == :over_limit(limit) and is_over_limit(root, left_of, right_of, limit)
+  }
+
   check_room(limit, 0, 1)
   var code = List<Branches>(), unvisited = List<read T>()
   unvisited.push(root)
@@ -212,97 +219,21 @@ pub fn BinaryTree.shape_of<T>(
     invariant code.size + unvisited.size <= limit
     invariant unvisited.size == 1 + children_in(code).sum() - code.size
     invariant every earlier in 0..code.size { children_in(code)[..earlier].sum() >= earlier }
+    invariant is_on_course(root, left_of, right_of, code, unvisited)
 
-    // However the code goes on, it has the root's shape if the rest has the unvisited nodes'.
-    invariant every whole: List<Branches> {
-      if code.is_prefix_of(whole) and have_shapes(unvisited, left_of, right_of, whole, code.size) {
-        has_shape(root, left_of, right_of, whole, 0)
-      }
-    }
-
-    spec others = unvisited
-    spec position = code.size
+    spec before = unvisited + [node]
     left = left_of(node)
     right = right_of(node)
     branches = branches_of(left is not none, right is not none)
-    code.push(branches)
-    check_room(limit, code.size + unvisited.size, branches.children)
+    proof found_nodes_are_there(root, left_of, right_of, code, before, branches)
+    check_room(limit, code.size + 1 + unvisited.size, branches.children)
     if right is some(child) { unvisited.push(child) }
     if left is some(child) { unvisited.push(child) }
-
-    prove every whole: List<Branches> {
-      if code.is_prefix_of(whole) and have_shapes(unvisited, left_of, right_of, whole, code.size) {
-        has_shape(node, left_of, right_of, whole, position)
-          and have_shapes(others + [node], left_of, right_of, whole, position)
-      }
-    } by {
-      spec shape = children_in(whole)
-      prove whole[position] == code[position] and shape[position] == unvisited.size - others.size
-      prove if left is some(child) {
-        identical(unvisited[unvisited.size - 1], child)
-          and has_shape(child, left_of, right_of, whole, position + 1)
-      }
-
-      prove if right is some(child) {
-        identical(unvisited[others.size], child)
-          and has_shape(child, left_of, right_of, whole, right_child(whole, position))
-      }
-
-      prove every place in 0..others.size {
-        has_shape(
-          others[place],
-          left_of,
-          right_of,
-          whole,
-          after_subtrees(shape, position, others.size - place),
-        )
-      } by {
-        prove after_subtrees(shape, position, others.size - place)
-          == after_subtrees(shape, position + 1, unvisited.size - 1 - place)
-        prove identical(unvisited[place], others[place])
-      }
-    }
+    proof visit_keeps_course(root, left_of, right_of, code, before, branches, unvisited)
+    code.push(branches)
   }
 
   BinaryTree { code }
-}
-
-// `value` has children on the sides that `node` does, and each has the shape of the one there.
-spec fn has_shape<T>(
-  value: T,
-  left_of: fn(T) -> read T?,
-  right_of: fn(T) -> read T?,
-  code: [Branches],
-  node: Int,
-) -> Bool {
-  decreases max(code.size - node, 0)
-
-  0 <= node < code.size
-    and (left_of(value) is not none) == code[node].has_left
-    and (right_of(value) is not none) == code[node].has_right
-    and (if left_of(value) is some(child) { has_shape(child, left_of, right_of, code, node + 1) })
-    and if right_of(value) is some(child) {
-      has_shape(child, left_of, right_of, code, right_child(code, node))
-    }
-}
-
-// From the top down, the values of `stack` have the shapes of the subtrees from `start` on.
-spec fn have_shapes<T>(
-  stack: [read T],
-  left_of: fn(T) -> read T?,
-  right_of: fn(T) -> read T?,
-  code: [Branches],
-  start: Int,
-) -> Bool {
-  every place, value in stack {
-    has_shape(
-      value,
-      left_of,
-      right_of,
-      code,
-      after_subtrees(children_in(code), start, stack.size - 1 - place),
-    )
-  }
 }
 
 fn child_counts(code: [Branches]) -> List<Int> { code.map(node => node.children) }

@@ -6,10 +6,13 @@ import ./counts {
   list_nodes,
 }
 import ./ordered_laws { code_by_counts, code_by_size, one_more_flag, shared_out, tree_code_from }
+import ./ordered_shape_laws {
+  count_is_here_or_below, found_nodes_are_there, has_count, has_shape, is_on_course, is_over_limit,
+  listed, visit_keeps_course,
+}
 import ./postorder { Postorder }
 import ./preorder { BadCode, is_fault_of_code, is_tree_code }
 import ./rotation { is_balanced, root_position }
-import ./shape_laws { has_shape, is_on_course, listed, visit_keeps_course }
 import ./shapes { BadShape, check_room }
 import ./shuffle_laws { shuffle_bounds }
 import ./source { Source, answers_between, shuffle, shuffled_flags, was_asked }
@@ -143,6 +146,10 @@ pub fn OrderedTree.shape_of<T>(root: T, limit: Int, children_of: fn(T) -> [T]) -
     has_shape(root, children_of, result.encode(), 0) and result.size() <= limit
   }
 
+  claim if fails fault {
+    fault == :over_limit(limit) and is_over_limit(root, children_of, limit)
+  }
+
   check_room(limit, 0, 1)
   var code = List<Int>(), unvisited = List<read T>()
   unvisited.push(root)
@@ -158,6 +165,7 @@ pub fn OrderedTree.shape_of<T>(root: T, limit: Int, children_of: fn(T) -> [T]) -
 
     spec others = unvisited
     children = children_of(parent)
+    proof found_nodes_are_there(root, children_of, code, others + [parent])
     check_room(limit, code.size + 1 + unvisited.size, children.size)
     for at, child in reverse children {
       invariant unvisited.size == others.size + children.size - at
@@ -187,6 +195,21 @@ pub fn OrderedTree.shape_by_position<T>(
   claim if succeeds {
     has_shape(root, node => listed(node, count_of, child_at), result.encode(), 0)
       and result.size() <= limit
+      and every count: Int {
+        if count < 0 {
+          not has_count(root, node => listed(node, count_of, child_at), count_of, count)
+        }
+      }
+  }
+
+  claim if fails fault {
+    match fault {
+      :over_limit(given) =>
+        given == limit and is_over_limit(root, node => listed(node, count_of, child_at), limit)
+      :negative_children(count) => limit >= 1
+        and count < 0
+        and has_count(root, node => listed(node, count_of, child_at), count_of, count)
+    }
   }
 
   check_room(limit, 0, 1)
@@ -201,10 +224,33 @@ pub fn OrderedTree.shape_by_position<T>(
     }
 
     invariant is_on_course(root, node => listed(node, count_of, child_at), code, unvisited)
+    invariant every negative: Int {
+      if negative < 0 {
+        has_count(root, node => listed(node, count_of, child_at), count_of, negative)
+          == any value in unvisited {
+            has_count(value, node => listed(node, count_of, child_at), count_of, negative)
+          }
+      }
+    }
 
     spec others = unvisited
     count = count_of(parent)
+    prove every number: Int {
+      has_count(parent, node => listed(node, count_of, child_at), count_of, number)
+        == (count == number or any child in listed(parent, count_of, child_at) {
+          has_count(child, node => listed(node, count_of, child_at), count_of, number)
+        })
+    } by {
+      count_is_here_or_below(parent, node => listed(node, count_of, child_at), count_of, number)
+    }
+
     if count < 0 { fail :negative_children(count) }
+    proof found_nodes_are_there(
+      root,
+      node => listed(node, count_of, child_at),
+      code,
+      others + [parent],
+    )
     check_room(limit, code.size + 1 + unvisited.size, count)
     for at in reverse 0..count {
       invariant unvisited.size == others.size + count - at

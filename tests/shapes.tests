@@ -1,5 +1,6 @@
 // These tests read the shapes of trees of a user's own, and see only what the package's users do.
-import randomtrees { BadShape, BinaryTree, OrderedTree }
+import random
+import randomtrees { BadShape, BinaryTree, Branches, OrderedTree }
 
 // Counts a visit to `node`, and fails the test before a read that has run away can use up memory.
 fn visited(edit visits: Int, node: Int) -> Int {
@@ -109,6 +110,138 @@ test "a node can say that it has any number of children" {
   (least, most) = (Int.min_value(), Int.max_value())
   expect star(most, most) fails :over_limit(limit) and limit == most
   expect star(least, most) fails :negative_children(count) and count == least
+}
+
+// Adds a node's subtree to `code` by plain recursion, but gives up once that has more than `limit`.
+fn add_plain_code(children: [List<Int>], node: Int, limit: Int, edit code: List<Int>) {
+  if code.size > limit { return }
+  code.push(children[node].size)
+  for child in children[node] { add_plain_code(children, child, limit, edit code) }
+}
+
+// Most links go to a later node, so that there are finite trees with shared nodes, and also cycles.
+fn draw_link(node: Int, nodes: Int, edit rng: random.Rng) -> Int? {
+  if rng.below(12) == 0 { return rng.below(nodes) }
+  if node + 1 < nodes and rng.below(3) > 0 { rng.between(node + 1, nodes - 1) } else { none }
+}
+
+fn draw_children(nodes: Int, edit rng: random.Rng) -> List<List<Int>> {
+  List.filled_by(nodes, node => [0, 1, 2, 3].filter_map(_ => draw_link(node, nodes, edit rng)))
+}
+
+test "both ordered forms agree with a plain recursion, at every limit" (seed: Int) {
+  var rng = random.new(seed)
+  children = draw_children(rng.between(1, 5), edit rng)
+  for limit in -1..=40 {
+    var code = List<Int>()
+    add_plain_code(children, 0, limit, edit code)
+    if code.size <= limit {
+      expect OrderedTree.shape_of(0, limit, node => children[node]).encode() == code
+      expect by_position(children, limit).encode() == code
+    } else {
+      failure: BadShape = :over_limit(limit)
+      expect OrderedTree.shape_of(0, limit, node => children[node]) fails given and given == failure
+      expect by_position(children, limit) fails given and given == failure
+    }
+  }
+}
+
+fn add_plain_branches(
+  lefts: [Int?],
+  rights: [Int?],
+  node: Int,
+  limit: Int,
+  edit code: List<Branches>,
+) {
+  if code.size > limit { return }
+  code.push(match (lefts[node], rights[node]) {
+    (none, none) => :leaf
+    (some(_), none) => :left
+    (none, some(_)) => :right
+    (some(_), some(_)) => :both
+  })
+
+  if lefts[node] is some(child) { add_plain_branches(lefts, rights, child, limit, edit code) }
+  if rights[node] is some(child) { add_plain_branches(lefts, rights, child, limit, edit code) }
+}
+
+test "the binary form agrees with a plain recursion, at every limit" (seed: Int) {
+  var rng = random.new(seed)
+  nodes = rng.between(1, 7)
+  lefts = List.filled_by(nodes, node => draw_link(node, nodes, edit rng))
+  rights = List.filled_by(nodes, node => draw_link(node, nodes, edit rng))
+  for limit in -1..=40 {
+    var code = List<Branches>()
+    add_plain_branches(lefts, rights, 0, limit, edit code)
+    if code.size <= limit {
+      expect BinaryTree.shape_of(0, limit, node => lefts[node], node => rights[node]).encode()
+        == code
+    } else {
+      expect BinaryTree.shape_of(
+        0,
+        limit,
+        node => lefts[node],
+        node => rights[node],
+      ) fails :over_limit(given) and given == limit
+    }
+  }
+}
+
+test "your functions are called at most once for each node within the limit" (
+  seed: Int,
+  limit: u8,
+) {
+  var rng = random.new(seed), code = List<Int>(), listed = 0, counted = 0, fetched = 0
+  children = draw_children(rng.between(1, 5), edit rng)
+  add_plain_code(children, 0, limit, edit code)
+
+  _ = OrderedTree.shape_of(0, limit, node => children[visited(edit listed, node)]) catch _ {}
+  _ = OrderedTree.shape_by_position(
+    0,
+    limit,
+    node => children[visited(edit counted, node)].size,
+    (node, at) => children[visited(edit fetched, node)][at],
+  ) catch _ {}
+
+  expect [listed, counted, fetched].all(calls => calls <= min(code.size, limit))
+}
+
+// These can't be copied.
+unique type Nest { inside: List<Nest>, count: Int }
+unique type Fork { left: Box<Fork>?, right: Box<Fork>? }
+
+fn nest_by_position(root: Nest, limit: Int) -> OrderedTree {
+  OrderedTree.shape_by_position(root, limit, node => node.count, (node, at) => node.inside[at])
+}
+
+test "a negative number of children is found anywhere in a tree" (seed: Int, extra: u8) {
+  var rng = random.new(seed)
+  drawn = OrderedTree.draw(1 + Int(extra), edit rng)
+  (faulty, negative) = (rng.below(drawn.size()), -rng.between(1, 9))
+  root = drawn.fold<Nest>((node, take inside) => {
+    count = if node == faulty { negative } else { inside.size }
+    Nest { inside, count }
+  })
+
+  expect nest_by_position(root, drawn.size()) fails :negative_children(given) and given == negative
+}
+
+test "a drawn tree is read back with a limit of its size or more" (seed: Int, extra: u8, room: u8) {
+  size = 1 + Int(extra)
+  var rng = random.new(seed)
+  ordered = OrderedTree.draw(size, edit rng)
+  nest = ordered.fold<Nest>((_, take inside) => Nest { count: inside.size, inside })
+  binary = BinaryTree.draw(size, edit rng)
+  fork = binary.fold<Fork>((_, take left, take right) => Fork {
+    left: if take left is some(child) { Box.of(child) } else { none },
+    right: if take right is some(child) { Box.of(child) } else { none },
+  })
+
+  for limit in [size, size + Int(room), Int.max_value()] {
+    expect OrderedTree.shape_of(nest, limit, node => node.inside) == ordered
+    expect nest_by_position(nest, limit) == ordered
+    expect BinaryTree.shape_of(fork, limit, node => node.left, node => node.right) == binary
+  }
 }
 
 test "the faults of a shape read well" {

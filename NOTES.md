@@ -1,19 +1,7 @@
 # Notes
 
 ## Open questions
-- **What are "random bits", given that there are no retries?** A fixed number of bits can't pick
-  evenly among three things. So a draw asks its source for a fixed series of numbers, each below a
-  bound, and never throws a tree away. Turning bits into one such number is the source's job, and
-  `random.Rng` redraws a word for that with a chance of less than bound / 2^64.
-- **Is the empty tree a tree?** Here it isn't, even for binary trees. Every tree has a root, so a
-  fold always has a result.
-- **Do labeled trees have a root?** Here they do, since the spec counts children. Forgetting the
-  root of a tree that was drawn by size gives every unrooted tree equally often.
-- **Are the nodes of a binary tree its forks, or all of them?** All of them, and an only child is
-  either a left or a right one. A full binary tree is one whose counts have no only children.
-- **Should a source be able to run out?** Here it can't fail, so one that reads a fuzzer's bytes has
-  to make up answers when they end, which isn't fair, or panic. Otherwise a draw could fail with the
-  source's own failure.
+None.
 
 ## Rules that must always hold
 1. What I get is a tree, with exactly the number of nodes that I asked for.
@@ -28,12 +16,22 @@
    true of my tree. Its time and memory grow only with the smaller of my limit and my tree.
 8. If I fold a drawn ordered or binary tree into my own type, and read it back with a limit of its
    size or more, I get the tree that was drawn.
+9. A seed draws the same trees as it always has.
 
 ## Other rules
+- A draw asks its source for a fixed series of numbers, each below a bound, and never throws a tree
+  away. Turning bits into one such number is the source's job, and `random.Rng` redraws a word for
+  that with a chance of less than bound / 2^64.
+- A source can't fail.
+- There's no empty tree, even among binary trees, so a fold always has a result.
+- A labeled tree has a root. Forgetting the root of one that was drawn by size gives every unrooted
+  tree equally often.
+- A binary tree's size counts all of its nodes, and an only child is either a left or a right one.
 - A refused draw takes nothing from the source.
 - Counts may end with zeros. Empty counts, or all zeros, are one leaf short.
 - If counts have several faults, a negative count is reported first, and then a total above 2^48.
-- `shape_by_position` asks for a node's children from the last to the first, each once for a visit.
+- `shape_by_position` asks for a node's children from the last to the first.
 - If a tree is too large and also has a negative number of children, the fault that's met first is
   reported.
-- A size that's allowed but doesn't fit in memory isn't refused. The program runs out of memory.
+- A size that's allowed but doesn't fit in memory isn't refused. The program runs out of memory. The
+  same goes for a limit that doesn't fit, if the tree is as large or has a cycle.

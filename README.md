@@ -137,6 +137,9 @@ fn main() {
 Trees are as fair as the source is. An `Rng` repeats its trees from a seed, but it has only 2^64 seeds,
 so its first draw can't reach every tree of more than about 36 nodes, or 16 if they're labeled.
 
+A source can't fail. One that runs out of bytes, as a fuzzer's does, may answer 0 from then on. The
+tree then has the right size and counts, but isn't fair.
+
 ## What's proved
 
 - **Size and counts.** A drawn tree of any kind is a tree, and has exactly the size or the counts
@@ -184,10 +187,12 @@ so its first draw can't reach every tree of more than about 36 nodes, or 16 if t
   have the shares of leaves and sides that fair ones do.
 - **The order of a fold's calls,** beyond children coming before their parent, and that it stops at
   the first failure.
+- **That a drawn tree comes back** when it's folded into a type of your own and its shape is read.
+- **That reading a shape does no more work** than the smaller of the limit and the tree calls for.
 - **The wording of the messages.**
-- **Speed.** test/large.sh draws, encodes, decodes and folds trees of two million nodes, including a
-  path and a star. In bench/main.stet, drawing ten million nodes took about half a second or less for
-  an ordered or a binary tree, and at most two seconds for a labeled one.
+- **Speed.** test/large.sh draws, encodes, decodes, folds and reads back trees of two million nodes,
+  including a path and a star. In bench/main.stet, drawing ten million nodes took about half a second
+  or less for an ordered or a binary tree, and at most two seconds for a labeled one.
 
 The tests also check the proofs' definitions from outside. They give each draw every possible series
 of answers, for up to between 4 and 7 nodes, and compare the folds and codes with plain recursive

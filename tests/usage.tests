@@ -58,6 +58,32 @@ test "a source of your own draws trees" {
   expect LabeledTree.draw(20, edit source).size() == 20
 }
 
+// This reads a fuzzer's bytes, and answers 0 once they've run out.
+data Fuzzed { bytes: List<u8> }
+
+Fuzzed is Source {
+  fn below(edit self, bound: Int) -> Int { Int(@bytes.pop() else 0) % bound }
+}
+
+// Returns how many of a tree's nodes have no child, one and two.
+fn tally(child_counts: [Int]) -> List<Int> {
+  List.filled_by(3, number => child_counts.count(children => children == number))
+}
+
+test "a source that runs out still gives the right size and counts" (bytes: List<u8>) {
+  var source = Fuzzed { bytes }
+  ordered = OrderedTree.draw_with_counts([5, 2, 4], edit source)
+  expect tally(ordered.encode()) == [5, 2, 4]
+  binary = BinaryTree.draw_with_counts([5, 2, 4], edit source)
+  expect tally(binary.encode().map(node => node.children)) == [5, 2, 4]
+  parents = LabeledTree.draw_with_counts([5, 2, 4], edit source).parents()
+  expect tally(List.filled_by(11, node => parents.count(parent => parent == node))) == [5, 2, 4]
+
+  expect OrderedTree.draw(20, edit source).size() == 20
+  expect BinaryTree.draw(20, edit source).size() == 20
+  expect LabeledTree.draw(20, edit source).size() == 20
+}
+
 test "each kind of draw states the surplus or shortage" (only_children: u8, forks: u8, leaves: u8) {
   counts = [Int(leaves), Int(only_children), Int(forks)]
   surplus = Int(leaves) - (Int(forks) + 1)

@@ -1,7 +1,7 @@
 // What it means for a binary tree of the user's own to have a shape, and why a walk finds it.
 
 import ./binary { Branches, children_in, right_child }
-import ./preorder { after_subtrees, is_tree_code, start_bounds_size }
+import ./preorder { after_subtrees, is_tree_code }
 
 // `value` has children on the sides that `node` does, and each has the shape of the one there.
 pub spec fn has_shape<T>(
@@ -93,55 +93,6 @@ pub proof fn visit_keeps_course<T>(
   require if left_of(node) is some(child) { identical(after[after.size - 1], child) }
 
   claim is_on_course(root, left_of, right_of, code + [branches], after)
-
-  prove every whole: List<Branches> {
-    have_shapes(before, left_of, right_of, whole, code.size)
-      == (whole.get(code.size) == branches
-        and have_shapes(after, left_of, right_of, whole, code.size + 1))
-  } by {
-    spec shape = children_in(whole)
-    if whole.get(code.size) == branches {
-      prove shape[code.size] == branches.children
-      prove every place in 0..top {
-        after_subtrees(shape, code.size, top - place)
-          == after_subtrees(shape, code.size + 1, after.size - 1 - place)
-      }
-
-      if have_shapes(before, left_of, right_of, whole, code.size) {
-        prove has_shape(node, left_of, right_of, whole, code.size)
-        prove every place, value in after {
-          has_shape(
-            value,
-            left_of,
-            right_of,
-            whole,
-            after_subtrees(shape, code.size + 1, after.size - 1 - place),
-          )
-        } by {
-          if place < top { prove identical(value, before[place]) }
-        }
-      }
-
-      if have_shapes(after, left_of, right_of, whole, code.size + 1) {
-        prove if left_of(node) is some(child) {
-          has_shape(child, left_of, right_of, whole, code.size + 1)
-        }
-
-        prove if right_of(node) is some(child) {
-          has_shape(child, left_of, right_of, whole, right_child(whole, code.size))
-        }
-
-        prove has_shape(node, left_of, right_of, whole, code.size)
-        prove every place, value in before {
-          has_shape(value, left_of, right_of, whole, after_subtrees(shape, code.size, top - place))
-        } by {
-          if place < top { prove identical(value, after[place]) }
-        }
-      }
-    } else {
-      prove not has_shape(node, left_of, right_of, whole, code.size)
-    }
-  }
 }
 
 // The tree has every node that a walk has found, and the children of the one that it's visiting.
@@ -162,14 +113,4 @@ pub proof fn found_nodes_are_there<T>(
   require branches.has_right == (right_of(node) is not none)
 
   claim is_over_limit(root, left_of, right_of, children_in(code).sum() + branches.children)
-
-  prove every whole: List<Branches> {
-    if is_tree_code(children_in(whole)) and has_shape(root, left_of, right_of, whole, 0) {
-      whole.size > children_in(code).sum() + branches.children
-    }
-  } by {
-    prove has_shape(node, left_of, right_of, whole, code.size)
-    prove children_in(whole)[..code.size + 1] == children_in(code) + [branches.children]
-    start_bounds_size(children_in(whole), code.size + 1)
-  }
 }

@@ -219,10 +219,6 @@ pub fn OrderedTree.shape_by_position<T>(
     decreases limit - code.size
     invariant code.size + unvisited.size <= limit
     invariant unvisited.size == 1 + code.sum() - code.size
-    invariant every earlier in 0..code.size {
-      code[earlier] >= 0 and code[..earlier].sum() >= earlier
-    }
-
     invariant is_on_course(root, node => listed(node, count_of, child_at), code, unvisited)
     invariant every negative: Int {
       if negative < 0 {

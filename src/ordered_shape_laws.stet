@@ -1,6 +1,6 @@
 // What it means for an ordered tree of the user's own to have a shape, and why a walk finds it.
 
-import ./preorder { after_subtrees, is_tree_code, start_bounds_size }
+import ./preorder { after_subtrees, is_tree_code }
 
 // `value` has as many children as `node` does, and each has the shape of the one in its place.
 pub spec fn has_shape<T>(value: T, children_of: fn(T) -> [T], code: [Int], node: Int) -> Bool {
@@ -63,60 +63,6 @@ pub proof fn visit_keeps_course<T>(
   require every at, child in children { identical(after[after.size - 1 - at], child) }
 
   claim is_on_course(root, children_of, code + [children.size], after)
-
-  prove every whole: List<Int> {
-    have_shapes(before, children_of, whole, code.size)
-      == (whole.get(code.size) == children.size
-        and have_shapes(after, children_of, whole, code.size + 1))
-  } by {
-    prove after_subtrees(whole, code.size, 0) == code.size
-    if whole.get(code.size) == children.size {
-      prove every place in 0..before.size - 1 {
-        after_subtrees(whole, code.size, before.size - 1 - place)
-          == after_subtrees(whole, code.size + 1, after.size - 1 - place)
-      }
-
-      if have_shapes(before, children_of, whole, code.size) {
-        prove has_shape(node, children_of, whole, code.size)
-        prove every place, value in after {
-          has_shape(
-            value,
-            children_of,
-            whole,
-            after_subtrees(whole, code.size + 1, after.size - 1 - place),
-          )
-        } by {
-          if place < before.size - 1 {
-            prove identical(value, before[place])
-          } else {
-            prove identical(value, children[after.size - 1 - place])
-          }
-        }
-      }
-
-      if have_shapes(after, children_of, whole, code.size + 1) {
-        prove every at, child in children {
-          has_shape(child, children_of, whole, after_subtrees(whole, code.size + 1, at))
-        } by {
-          prove identical(after[after.size - 1 - at], child)
-        }
-
-        prove has_shape(node, children_of, whole, code.size)
-        prove every place, value in before {
-          has_shape(
-            value,
-            children_of,
-            whole,
-            after_subtrees(whole, code.size, before.size - 1 - place),
-          )
-        } by {
-          if place < before.size - 1 { prove identical(value, after[place]) }
-        }
-      }
-    } else {
-      prove not has_shape(node, children_of, whole, code.size)
-    }
-  }
 }
 
 // Its Int has no limit, so `any depth: Depth` reaches every node.
@@ -219,14 +165,4 @@ pub proof fn found_nodes_are_there<T>(
   spec node = unvisited[unvisited.size - 1]
 
   claim is_over_limit(root, children_of, code.sum() + children_of(node).size)
-
-  prove every whole: List<Int> {
-    if is_tree_code(whole) and has_shape(root, children_of, whole, 0) {
-      whole.size > code.sum() + children_of(node).size
-    }
-  } by {
-    prove has_shape(node, children_of, whole, code.size)
-    prove whole[..code.size + 1] == code + [children_of(node).size]
-    start_bounds_size(whole, code.size + 1)
-  }
 }

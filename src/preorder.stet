@@ -98,15 +98,6 @@ pub proof fn child_is_a_node(code: [Int], node: Int, earlier: Int) {
   subtree_fills_one_place(code, node + 1, earlier)
 }
 
-// A tree has its root, and all the children that any start of its code counts.
-pub proof fn start_bounds_size(code: [Int], end: Int) {
-  require is_tree_code(code), 0 <= end <= code.size
-
-  claim code.size >= 1 + code[..end].sum()
-
-  prove code[end..].sum() >= 0
-}
-
 pub proof fn tree_is_one_subtree(code: [Int]) {
   require is_tree_code(code)
 

@@ -17,6 +17,12 @@ None.
 8. If I fold a drawn ordered or binary tree into my own type, and read it back with a limit of its
    size or more, I get the tree that was drawn.
 9. A seed draws the same trees as it always has.
+10. When I shrink a tree, my check only gets real trees, with allowed numbers of children and true
+    origins. Each is made from mine by removing children, or putting a child in its parent's place.
+11. The result of shrinking is the last tree that my check said yes to, and it's called finished only
+    if my check said no to every single step from it that gives an allowed tree.
+12. Shrinking always ends within my limit of calls, whatever my check answers, and no tree is too deep
+    for it.
 
 ## Other rules
 - A draw asks its source for a fixed series of numbers, each below a bound, and never throws a tree
@@ -35,3 +41,12 @@ None.
   reported.
 - A size that's allowed but doesn't fit in memory isn't refused. The program runs out of memory. The
   same goes for a limit that doesn't fit, if the tree is as large or has a cycle.
+- The same request to shrink, with the same answers, always gives the same calls and the same result.
+- If a check needs just two given nodes, a tree of 100,000 nodes finishes within 1,000 calls, with all
+  numbers of children allowed or just 0 and 2.
+- Only the answers since a check's last yes count toward being finished. Since that yes it's never
+  given the same tree with the same origins twice, but one that it refused before may come again.
+- Shrinking is finished even if the last answer that it needed used up the last call.
+- An empty list of allowed numbers allows none, so every tree fails.
+- A tree that's several steps away may be reached through trees that aren't allowed, as when two of
+  four children go and three isn't allowed. The check doesn't get those.

@@ -8,6 +8,7 @@ import ./src/labeled
 import ./src/ordered
 import ./src/preorder
 import ./src/shapes
+import ./src/shrinking
 import ./src/source
 
 // A tree in which a node has any number of children, and their order matters.
@@ -36,3 +37,9 @@ pub type BadShape = shapes.BadShape
 
 // Why a list of parents isn't a tree.
 pub type BadParents = labeled.BadParents
+
+// What shrinking a tree gives.
+pub type Shrunk<Tree: Owned> = shrinking.Shrunk<Tree>
+
+// Why a tree couldn't be shrunk.
+pub type BadShrink = shrinking.BadShrink

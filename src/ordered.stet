@@ -5,6 +5,7 @@ import ./counts {
   Refusal, check_size, describe_a_tree, has_counts, is_fault_of_counts, is_fault_of_size,
   list_nodes,
 }
+import ./cuts { Traced }
 import ./ordered_laws { code_by_counts, code_by_size, one_more_flag, shared_out, tree_code_from }
 import ./ordered_shape_laws {
   count_is_here_or_below, found_nodes_are_there, has_count, has_shape, is_on_course, is_over_limit,
@@ -14,6 +15,7 @@ import ./postorder { Postorder }
 import ./preorder { BadCode, is_fault_of_code, is_tree_code }
 import ./rotation { is_balanced, root_position }
 import ./shapes { BadShape, check_room }
+import ./shrinking { BadShrink, Shrunk }
 import ./shuffle_laws { shuffle_bounds }
 import ./source { Source, answers_between, shuffle, shuffled_flags, was_asked }
 
@@ -269,6 +271,25 @@ pub fn OrderedTree.shape_by_position<T>(
   }
 
   OrderedTree { code }
+}
+
+// Cuts the tree down for as long as `check` says that it still shows a bug, in at most `limit`
+// calls. `check` is given a tree and its origins, which are the numbers that its nodes have in this
+// one. If you list the `allowed` numbers of children, it never gets a node that has another number.
+pub fn OrderedTree.shrink<E>(
+  self,
+  limit: Int,
+  check: fn(OrderedTree, [Int]) -> Bool fails E,
+  allowed: [Int]? = none,
+) -> Shrunk<OrderedTree> fails BadShrink | E {
+  Shrunk { tree, origins, calls, is_finished } = shrinking.shrink(
+    Traced.in_preorder(@code),
+    limit,
+    allowed,
+    traced => check(OrderedTree { code: traced.code }, traced.origins),
+  )
+
+  Shrunk { tree: OrderedTree { code: tree.code }, origins, calls, is_finished }
 }
 
 pub proof fn tree_comes_back_from_its_code(tree: OrderedTree) {

@@ -1,0 +1,136 @@
+// These tests shrink trees, and see only what the package's users do.
+import random
+import randomtrees { BadShrink, OrderedTree, Shrunk }
+
+fn needs(origins: [Int], nodes: [Int]) -> Bool { nodes.all(node => origins.has(node)) }
+
+// Returns the code and the origins that are left by a check which needs some nodes.
+fn ordered_needing(code: [Int], nodes: [Int], allowed: [Int]? = none) -> (List<Int>, List<Int>) {
+  shrunk = OrderedTree.decode(code).shrink(1000, (_, origins) => needs(origins, nodes), allowed)
+  expect shrunk.is_finished
+  (shrunk.tree.encode(), shrunk.origins)
+}
+
+const sample = [2, 1, 0, 3, 0, 1, 0, 0]
+const two_forks = [2, 2, 0, 0, 2, 0, 0]
+
+test "an ordered tree shrinks to the nodes that are needed" {
+  expect ordered_needing(sample, [2, 6]) == ([2, 0, 0], [0, 2, 6])
+  expect ordered_needing(sample, [5]) == ([0], [5])
+  expect ordered_needing(two_forks, [1, 3]) == ([1, 0], [1, 3])
+}
+
+test "an ordered tree shrinks to the shape that's needed" {
+  shrunk = OrderedTree.decode(sample).shrink(1000, (tree, _) => tree.encode().has(3))
+  expect shrunk.is_finished and shrunk.tree.encode() == [3, 0, 0, 0]
+  expect shrunk.origins == [3, 4, 5, 7] or shrunk.origins == [3, 4, 6, 7]
+}
+
+test "a check never sees a number of children that isn't allowed" {
+  allowed: List<Int> = each([2, 0], [0, 2, 2, -1, Int.max_value(), 0, Int.min_value()])
+  shrunk = OrderedTree.decode(two_forks).shrink(1000, allowed: allowed, check: (tree, origins) => {
+    expect not tree.encode().has(1)
+    needs(origins, [1, 3])
+  })
+
+  expect shrunk.is_finished and shrunk.tree.encode() == [2, 0, 0] and shrunk.origins == [1, 2, 3]
+}
+
+// Counts a call of a check.
+fn counted(edit calls: Int, answer: Bool) -> Bool {
+  calls += 1
+  answer
+}
+
+test "a bad limit is reported first, then a number that isn't allowed, and neither makes a call" {
+  tree = OrderedTree.decode(two_forks)
+  var calls = 0
+  expect tree.shrink(0, (_, _) => counted(edit calls, true)) fails BadShrink.limit_too_low(0)
+  expect tree.shrink(-3, (_, _) => counted(edit calls, false), [
+    0, 1,
+  ]) fails BadShrink.limit_too_low(-3)
+  expect tree.shrink(1000, (_, _) => counted(edit calls, false), [
+    0, 1,
+  ]) fails BadShrink.not_allowed(0, 2)
+  expect tree.shrink(1000, (_, _) => counted(edit calls, true), [2]) fails BadShrink.not_allowed(
+    2,
+    0,
+  )
+  expect tree.shrink(1000, (_, _) => counted(edit calls, true), []) fails BadShrink.not_allowed(
+    0,
+    2,
+  )
+  expect calls == 0
+}
+
+test "running out of calls isn't a failure" {
+  fork = OrderedTree.decode([2, 0, 0])
+  expect ordered_needing([2, 0, 0], []).0 == [0]
+  expect fork.shrink(1, (_, _) => true)
+    == Shrunk { tree: fork, origins: [0, 1, 2], calls: 1, is_finished: false }
+  expect fork.shrink(0, (_, _) => panic("no call is made")) fails BadShrink.limit_too_low(0)
+
+  leaf = OrderedTree.decode([0])
+  expect leaf.shrink(1, (_, _) => true)
+    == Shrunk { tree: leaf, origins: [0], calls: 1, is_finished: true }
+}
+
+test "a tree that doesn't show the bug fails after one call" {
+  var calls = 0
+  expect OrderedTree.decode(sample)
+    .shrink(1000, (_, _) => counted(edit calls, false)) fails BadShrink.no_bug
+  expect calls == 1
+}
+
+data Stopped { call: Int }
+
+test "a check's own failure is passed on, and no call follows it" {
+  failing = each(1, 2, 3)
+  var calls = 0
+  expect OrderedTree.decode(sample).shrink(1000, (_, _) => {
+    calls += 1
+    if calls == failing { fail Stopped { call: calls } }
+    calls == 1
+  }) fails Stopped { call } and call == failing
+
+  expect calls == failing
+}
+
+test "a check that says yes only once gives back the whole tree" {
+  tree = OrderedTree.decode(sample)
+  var calls = 0
+  shrunk = tree.shrink(1000, (_, _) => counted(edit calls, calls == 0))
+  expect shrunk == Shrunk { tree, origins: [0, 1, 2, 3, 4, 5, 6, 7], calls, is_finished: true }
+}
+
+unique type Expression = number(Int) | negate(Expression) | add(Expression, Expression)
+
+fn negates_a_sum(expression: Expression) -> Bool {
+  match expression {
+    :number(_) => false
+    :negate(a) => a is :add(_, _) or negates_a_sum(a)
+    :add(a, b) => negates_a_sum(a) or negates_a_sum(b)
+  }
+}
+
+test "a drawn expression shrinks to the negation of a sum" {
+  var rng = random.new(each(1..=100))
+  drawn = OrderedTree.draw_with_counts([41, 20, 40], edit rng)
+  shrunk = drawn.shrink(100_000, allowed: [0, 1, 2], check: (tree, origins) => {
+    negates_a_sum(tree.fold<Expression>((node, take operands) => match operands.size {
+      0 => :number(origins[node])
+      1 => :negate(operands.remove(0))
+      2 => :add(operands.remove(0), operands.remove(0))
+      else => panic("no other number is allowed")
+    }))
+  })
+
+  expect shrunk.is_finished and shrunk.tree.encode() == [1, 2, 0, 0]
+}
+
+test "the failures of shrinking read well" {
+  expect "{BadShrink.limit_too_low(0)}" == "shrinking needs at least 1 call, but the limit is 0"
+  expect "{BadShrink.not_allowed(4, 1)}" == "node 4 has 1 child, which isn't allowed"
+  expect "{BadShrink.not_allowed(0, 3)}" == "node 0 has 3 children, which isn't allowed"
+  expect "{BadShrink.no_bug}" == "the check says that the tree to shrink doesn't show the bug"
+}

@@ -7,12 +7,14 @@ import ./binary_shape_laws {
 import ./counts {
   Refusal, check_size, describe_a_tree, has_counts, is_fault_of_counts, is_fault_of_size,
 }
+import ./cuts { Traced }
 import ./ordered { OrderedTree }
 import ./postorder { Postorder }
 import ./preorder { BadCode, after_subtrees, is_fault_of_code, is_tree_code }
 import ./rotation { root_position }
 import ./series { same_bounds }
 import ./shapes { BadShape, check_room }
+import ./shrinking { BadShrink, Shrunk }
 import ./shuffle_laws { shuffle_bounds }
 import ./source { Source, answers_between, asked_in_turn, choose, shuffled_flags, was_asked }
 
@@ -231,6 +233,43 @@ pub fn BinaryTree.shape_of<T>(
     if left is some(child) { unvisited.push(child) }
     proof visit_keeps_course(root, left_of, right_of, code, before, branches, unvisited)
     code.push(branches)
+  }
+
+  BinaryTree { code }
+}
+
+// This is `OrderedTree.shrink` for a binary tree. A child keeps its side, unless it takes its
+// parent's place, and then it takes its parent's side.
+pub fn BinaryTree.shrink<E>(
+  self,
+  limit: Int,
+  check: fn(BinaryTree, [Int]) -> Bool fails E,
+  allowed: [Int]? = none,
+) -> Shrunk<BinaryTree> fails BadShrink | E {
+  given = Traced.in_preorder(child_counts(@code))
+  Shrunk { tree, origins, calls, is_finished } = shrinking.shrink(
+    given,
+    limit,
+    allowed,
+    traced => check(@cut_down_to(traced, given.ends), traced.origins),
+  )
+
+  Shrunk { tree: @cut_down_to(tree, given.ends), origins, calls, is_finished }
+}
+
+// Gives sides to what's left of this tree, whose subtrees end at `ends`. However it was cut, a
+// child is on the side of its parent that it was somewhere below at the start.
+fn BinaryTree.cut_down_to(self, traced: Traced, ends: [Int]) -> BinaryTree {
+  var code = List<Branches>()
+  for node, children in traced.code {
+    origin = traced.origins[node]
+    code.push(match children {
+      0 => :leaf
+      1 if @code[origin].has_left and traced.origins[node + 1] < ends[origin + 1] => :left
+      1 => :right
+      2 => :both
+      else => panic("no cut gives a node more children")
+    })
   }
 
   BinaryTree { code }

@@ -1,6 +1,6 @@
 // These tests shrink trees, and see only what the package's users do.
 import random
-import randomtrees { BadShrink, OrderedTree, Shrunk }
+import randomtrees { BadShrink, BinaryTree, Branches, OrderedTree, Shrunk }
 
 fn needs(origins: [Int], nodes: [Int]) -> Bool { nodes.all(node => origins.has(node)) }
 
@@ -126,6 +126,21 @@ test "a drawn expression shrinks to the negation of a sum" {
   })
 
   expect shrunk.is_finished and shrunk.tree.encode() == [1, 2, 0, 0]
+}
+
+fn binary_needing(code: [Branches], nodes: [Int]) -> (List<Branches>, List<Int>) {
+  shrunk = BinaryTree.decode(code).shrink(1000, (_, origins) => needs(origins, nodes))
+  expect shrunk.is_finished
+  (shrunk.tree.encode(), shrunk.origins)
+}
+
+test "a binary child keeps its side, or takes its parent's" {
+  code: List<Branches> = [:both, :right, :leaf, :left, :leaf]
+  expect binary_needing(code, [2, 4]) == ([:both, :leaf, :leaf], [0, 2, 4])
+  expect binary_needing(code, [0, 2]) == ([:left, :leaf], [0, 2])
+  expect binary_needing(code, [1, 2]) == ([:right, :leaf], [1, 2])
+  expect binary_needing(code, [0, 4]) == ([:right, :leaf], [0, 4])
+  expect binary_needing(code, [3, 4]) == ([:left, :leaf], [3, 4])
 }
 
 test "the failures of shrinking read well" {

@@ -6,6 +6,7 @@ import ./counts {
   Refusal, check_size, counts_add_up, describe_a_tree, expanded, has_counts, is_fault_of_counts,
   is_fault_of_size, list_nodes,
 }
+import ./cuts { Traced }
 import ./labeled_laws { bounds_by_counts, code_by_counts, names_parents }
 import ./parent_laws { children_from, children_of, form_a_tree, is_fault_of_parents }
 import ./preorder { BadCode }
@@ -15,6 +16,7 @@ import ./pruning_laws {
   takes_smallest_unnamed,
 }
 import ./series { same_bounds }
+import ./shrinking { BadShrink, Shrunk }
 import ./shuffle_laws { shuffle_bounds }
 import ./source { Source, answers_between, asked_in_turn, choose, shuffle, was_asked }
 
@@ -401,6 +403,67 @@ pub fn LabeledTree.from_parents(parents: [Int?]) -> LabeledTree fails BadParents
   pruning_order.push(root)
   proof parent_laws.what_prunes_to_its_root_is_a_tree(parents, pruning_order)
   LabeledTree { parent_of: copy parents, pruning_order }
+}
+
+// This is `OrderedTree.shrink` for a labeled tree. The nodes that are left are numbered again from
+// 0, in the order of their old numbers.
+pub fn LabeledTree.shrink<E>(
+  self,
+  limit: Int,
+  check: fn(LabeledTree, [Int]) -> Bool fails E,
+  allowed: [Int]? = none,
+) -> Shrunk<LabeledTree> fails BadShrink | E {
+  shrunk = shrinking.shrink(@in_preorder(), limit, allowed, traced => {
+    (tree, origins) = renumbered(traced)
+    check(tree, origins)
+  })
+
+  (tree, origins) = renumbered(shrunk.tree)
+  Shrunk { tree, origins, calls: shrunk.calls, is_finished: shrunk.is_finished }
+}
+
+// Gives each node's children some order, and lists the nodes in preorder with their labels as
+// origins.
+fn LabeledTree.in_preorder(self) -> Traced {
+  // A node is pruned after its children. It's put after the siblings that were pruned before it.
+  var sizes = List.filled(@size(), 1), offsets = List.filled(@size(), 0)
+  for node in @pruning_order {
+    if @parent_of[node] is some(parent) {
+      offsets[node] = sizes[parent]
+      sizes[parent] += sizes[node]
+    }
+  }
+
+  var positions = List.filled(@size(), 0)
+  var code = List.filled(@size(), 0), origins = List.filled(@size(), 0)
+  for node in reverse @pruning_order {
+    if @parent_of[node] is some(parent) {
+      positions[node] = positions[parent] + offsets[node]
+      code[positions[parent]] += 1
+    }
+
+    origins[positions[node]] = node
+  }
+
+  preorder.check_code(code) catch _ { panic("the nodes of a tree have a preorder") }
+  Traced.new(code, origins)
+}
+
+// Numbers the nodes in the order of their origins, and returns that tree and its origins.
+fn renumbered(traced: Traced) -> (LabeledTree, List<Int>) {
+  var by_origin = List.filled_by(traced.code.size, node => node)
+  by_origin.sort_by_int(node => traced.origins[node])  // This is a radix sort, so it's linear.
+  var labels = List.filled(by_origin.size, 0)
+  for label, node in by_origin { labels[node] = label }
+
+  var parents = List<Int?>.filled(labels.size, none)
+  for node, children in traced.code {
+    bounds = traced.child_bounds(node)
+    for child in bounds[..children] { parents[labels[child]] = labels[node] }
+  }
+
+  tree = LabeledTree.from_parents(parents) catch _ { panic("a tree with new labels is a tree") }
+  (tree, by_origin.map(node => traced.origins[node]))
 }
 
 // Returns how many children each node has.

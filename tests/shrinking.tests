@@ -1,6 +1,6 @@
 // These tests shrink trees, and see only what the package's users do.
 import random
-import randomtrees { BadShrink, BinaryTree, Branches, OrderedTree, Shrunk }
+import randomtrees { BadShrink, BinaryTree, Branches, LabeledTree, OrderedTree, Shrunk }
 
 fn needs(origins: [Int], nodes: [Int]) -> Bool { nodes.all(node => origins.has(node)) }
 
@@ -141,6 +141,19 @@ test "a binary child keeps its side, or takes its parent's" {
   expect binary_needing(code, [1, 2]) == ([:right, :leaf], [1, 2])
   expect binary_needing(code, [0, 4]) == ([:right, :leaf], [0, 4])
   expect binary_needing(code, [3, 4]) == ([:left, :leaf], [3, 4])
+}
+
+fn labeled_sample() -> LabeledTree { LabeledTree.from_parents([3, 3, none, 2, 2, 4]) }
+
+test "a labeled tree's nodes are numbered again in their old order" {
+  shrunk = labeled_sample().shrink(1000, (_, origins) => needs(origins, [1, 5]))
+  expect shrunk.is_finished and shrunk.origins == [1, 2, 5]
+  expect shrunk.tree.parents() == [1, none, 1]
+}
+
+test "the lowest node that isn't allowed is found by its label" {
+  expect labeled_sample().shrink(1000, (_, _) => true, [1]) fails BadShrink.not_allowed(0, 0)
+  expect labeled_sample().shrink(1000, (_, _) => true, [0, 2]) fails BadShrink.not_allowed(4, 1)
 }
 
 test "the failures of shrinking read well" {

@@ -16,6 +16,17 @@ pub type Cut =
   | remove(Int, Int, Int)  // This holds a node, how many children to pass, and how many to remove.
   | lift(Int, Int)         // This holds a node, and the descendant that takes its place.
 
+// The numbers of children that a node may have.
+pub type Allowed { listed: Set<Int>? }
+
+pub fn Allowed.new(numbers: [Int]?) -> Allowed {
+  Allowed { listed: numbers.map(listed => Set.of(listed)) }
+}
+
+pub fn Allowed.has(self, children: Int) -> Bool {
+  if @listed is some(listed) { listed.has(children) } else { true }
+}
+
 pub fn Traced.new(take code: List<Int>, take origins: List<Int>) -> Traced {
   proved require is_tree_code(code), origins.size == code.size
 
@@ -36,6 +47,9 @@ pub fn Traced.in_preorder(take code: List<Int>) -> Traced {
   origins = List.filled_by(code.size, node => node)
   Traced.new(code, origins)
 }
+
+// Returns the number of nodes in a node's subtree.
+pub fn Traced.size_of(self, node: Int) -> Int { @ends[node] - node }
 
 // Returns a node's children, followed by the end of the last one's subtree.
 pub fn Traced.child_bounds(self, node: Int) -> List<Int> {

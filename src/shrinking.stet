@@ -1,7 +1,7 @@
 // Shrinks a tree for as long as its user's check says that it still shows a bug.
 
-import ./cuts { Traced }
-import ./plan { Allowed, Plan }
+import ./cuts { Allowed, Traced }
+import ./plan { Plan }
 
 pub data Shrunk<Tree: Owned> {
   tree: Tree,          // This is the last tree that the check said yes to.
@@ -46,7 +46,7 @@ pub fn shrink<E>(
   while next is some(cut) and calls < limit {
     smaller = plan.tree.after(cut)
     calls += 1
-    if check(smaller) { plan.accept(smaller) } else { plan.refuse(cut) }
+    if check(smaller) { plan.accept(cut, smaller) } else { plan.refuse(cut) }
     next = plan.next()
   }
 

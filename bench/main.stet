@@ -1,7 +1,7 @@
-// Draws, encodes, decodes and folds large trees of each kind, and prints how long that takes. It
-// panics if one comes out wrong. Its argument is the number of nodes.
+// Draws, encodes, decodes, folds and shrinks large trees of each kind, and prints how long that
+// takes. It panics if one comes out wrong. Its argument is the number of nodes.
 import random
-import randomtrees { BinaryTree, LabeledTree, OrderedTree }
+import randomtrees { BinaryTree, LabeledTree, OrderedTree, Shrunk }
 
 unique type Nest { inside: List<Nest> }
 unique type Fork { left: Box<Fork>?, right: Box<Fork>? }
@@ -15,6 +15,15 @@ fn timed<T, E>(step: Str, work: fn() -> T fails E) -> T fails E {
   outcome = work()
   Console.print("{step.pad_end(28)}{(Clock.monotonic() - start).ms()} ms")
   outcome
+}
+
+// The bug needs two nodes of a tree that had `size`.
+fn shows_bug(size: Int, origins: [Int]) -> Bool { origins.has(size / 3) and origins.has(size - 1) }
+
+fn check_shrunk<Tree: Owned>(size: Int, shrunk: Shrunk<Tree>) {
+  if not (shrunk.is_finished and shrunk.origins.size <= 3 and shows_bug(size, shrunk.origins)) {
+    panic("a shrunk tree came out wrong")
+  }
 }
 
 fn try_ordered(size: Int, tree: OrderedTree) {
@@ -34,6 +43,8 @@ fn try_ordered(size: Int, tree: OrderedTree) {
   if decoded != tree or shape != tree or by_position != tree or nodes != size {
     panic("an ordered tree came out wrong")
   }
+
+  check_shrunk(size, timed("  shrink", () => tree.shrink(1000, (_, kept) => shows_bug(size, kept))))
 }
 
 fn try_binary(size: Int, tree: BinaryTree) {
@@ -48,6 +59,8 @@ fn try_binary(size: Int, tree: BinaryTree) {
     () => BinaryTree.shape_of(fork, size, node => node.left, node => node.right),
   )
   if decoded != tree or shape != tree or nodes != size { panic("a binary tree came out wrong") }
+
+  check_shrunk(size, timed("  shrink", () => tree.shrink(1000, (_, kept) => shows_bug(size, kept))))
 }
 
 fn try_labeled(size: Int, tree: LabeledTree) {
@@ -58,6 +71,8 @@ fn try_labeled(size: Int, tree: LabeledTree) {
   if decoded != tree or rebuilt != tree or nodes != size or edges.size != size - 1 {
     panic("a labeled tree came out wrong")
   }
+
+  check_shrunk(size, timed("  shrink", () => tree.shrink(1000, (_, kept) => shows_bug(size, kept))))
 }
 
 fn main() -> u8 {

@@ -268,6 +268,37 @@ pub fn shapes_end(
   ) catch _ {}
 }
 
+data NoAnswer {}
+
+// The check gives any answers at all, and may fail at any call. The claims of `shrinking.shrink`
+// are proved for this check too.
+pub fn shrinks_end(
+  ordered_tree: OrderedTree,
+  limit: Int,
+  allowed: [Int]?,
+  edit answers: List<Bool>,
+) {
+  claim never panics
+  claim terminates
+
+  _ = ordered_tree.shrink(limit, (_, _) => answers.pop() else fail NoAnswer {}, allowed) catch _ {}
+}
+
+// These may only panic as they turn a tree into the form that's shrunk, or back.
+pub fn other_shrinks_end(
+  binary_tree: BinaryTree,
+  labeled_tree: LabeledTree,
+  limit: Int,
+  allowed: [Int]?,
+  edit answers: List<Bool>,
+) {
+  claim never panics except [BinaryTree.cut_down_to, LabeledTree.in_preorder, labeled.renumbered]
+  claim terminates
+
+  _ = binary_tree.shrink(limit, (_, _) => answers.pop() else false, allowed) catch _ {}
+  _ = labeled_tree.shrink(limit, (_, _) => answers.pop() else false, allowed) catch _ {}
+}
+
 // As a source, an Rng gives just the number that it would by itself, and moves on just as far.
 pub fn rng_is_passed_on(edit source: random.Rng, edit twin: random.Rng, bound: Int) -> (Int, Int) {
   require bound >= 1

@@ -9,6 +9,11 @@ import ./cuts { Allowed, Cut, Traced }
 
 // Sweeps the tree in preorder. If `accepted` has just made this tree, the sweep goes on from there.
 pub fn large_cuts(tree: Traced, allowed: Allowed, least: Int, accepted: Cut?) -> List<Cut> {
+  proved require least >= 1
+  proved require if accepted is some(cut) { can_go_on_from(tree, cut) }
+
+  claim every cut in result { allowed.lets_cut(tree, cut) }
+
   var cuts = List<Cut>(), node = 0
   match accepted {
     none => {}
@@ -20,6 +25,9 @@ pub fn large_cuts(tree: Traced, allowed: Allowed, least: Int, accepted: Cut?) ->
   }
 
   while node < tree.code.size {
+    decreases tree.code.size - node
+    invariant 0 <= node and every cut in cuts { allowed.lets_cut(tree, cut) }
+
     if tree.size_of(node) <= least {
       node = tree.ends[node]
       continue
@@ -35,11 +43,26 @@ pub fn large_cuts(tree: Traced, allowed: Allowed, least: Int, accepted: Cut?) ->
   cuts
 }
 
+pub spec fn can_go_on_from(tree: Traced, accepted: Cut) -> Bool {
+  match accepted {
+    :lift(top, _) => 0 <= top
+    :remove(parent, first, _) => 0 <= parent < tree.code.size and 0 <= first
+  }
+}
+
 // Follows the largest children down from `top`, until lifting one there would remove `least` nodes.
 // Returns that one's parent, and that one.
 fn path_down(tree: Traced, least: Int, top: Int) -> (Int, Int) {
+  proved require 0 <= top < tree.code.size and 1 <= least < tree.size_of(top)
+
+  claim top <= result.0 < result.1 < tree.ends[top]
+
   var parent = top
   loop {
+    decreases tree.code.size - parent
+    invariant top <= parent < tree.code.size and tree.ends[parent] <= tree.ends[top]
+    invariant tree.size_of(top) - tree.size_of(parent) < least
+
     bounds = tree.child_bounds(parent)
     child = bounds[..tree.code[parent]].max_by(node => tree.size_of(node))
       else panic("lifting a leaf would have removed enough")
@@ -56,10 +79,16 @@ fn runs_of_children(
   node: Int,
   start: Int,
 ) -> List<Cut> {
+  proved require 0 <= node < tree.code.size and 0 <= start
+
+  claim every run in result { allowed.lets_cut(tree, run) }
+
   bounds = tree.child_bounds(node)
   children = tree.code[node]
   var runs = List<Cut>(), first = start
   for last in start..children {
+    invariant start <= first <= last and every run in runs { allowed.lets_cut(tree, run) }
+
     count = last + 1 - first
     if bounds[last + 1] - bounds[first] >= least and allowed.has(children - count) {
       runs.push(:remove(node, first, count))

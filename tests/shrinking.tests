@@ -156,6 +156,32 @@ test "the lowest node that isn't allowed is found by its label" {
   expect labeled_sample().shrink(1000, (_, _) => true, [0, 2]) fails BadShrink.not_allowed(4, 1)
 }
 
+fn yes_or_stop(is_yes: Bool) -> Bool {
+  if not is_yes { fail Stopped { call: 2 } }
+  true
+}
+
+test "the other kinds fail in the same ways" {
+  binary = BinaryTree.decode([:both, :right, :leaf, :leaf])
+  expect binary.shrink(0, (_, _) => true) fails BadShrink.limit_too_low(0)
+  expect binary.shrink(9, (_, _) => true, [0, 2]) fails BadShrink.not_allowed(1, 1)
+  expect binary.shrink(9, (_, _) => false) fails BadShrink.no_bug
+  expect binary.shrink(9, (tree, _) => yes_or_stop(tree == binary)) fails Stopped { call: 2 }
+
+  labeled = labeled_sample()
+  expect labeled.shrink(0, (_, _) => true) fails BadShrink.limit_too_low(0)
+  expect labeled.shrink(9, (_, _) => false) fails BadShrink.no_bug
+  expect labeled.shrink(9, (tree, _) => yes_or_stop(tree == labeled)) fails Stopped { call: 2 }
+}
+
+test "a check can shrink a tree itself, and that failure is passed on too" {
+  fork = OrderedTree.decode([2, 0, 0])
+  expect fork.shrink(
+    9,
+    (tree, _) => tree.shrink(-5, (_, _) => true).is_finished,
+  ) fails BadShrink.limit_too_low(-5)
+}
+
 test "the failures of shrinking read well" {
   expect "{BadShrink.limit_too_low(0)}" == "shrinking needs at least 1 call, but the limit is 0"
   expect "{BadShrink.not_allowed(4, 1)}" == "node 4 has 1 child, which isn't allowed"

@@ -260,6 +260,8 @@ pub fn BinaryTree.shrink<E>(
 // Gives sides to what's left of this tree, whose subtrees end at `ends`. However it was cut, a
 // child is on the side of its parent that it was somewhere below at the start.
 fn BinaryTree.cut_down_to(self, traced: Traced, ends: [Int]) -> BinaryTree {
+  claim children_in(result.code) == traced.code
+
   var code = List<Branches>()
   for node, children in traced.code {
     invariant children_in(code) == traced.code[..node]

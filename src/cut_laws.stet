@@ -142,3 +142,29 @@ pub proof fn parent_is_left(code: [Int], cut: Cut) {
 
   if cut is :remove(node, first, count) { removal_leaves_a_tree(code, node, first, count) }
 }
+
+pub proof fn cut_repeats_nothing(items: [Int], code: [Int], cut: Cut, item: Int) {
+  require is_tree_code(code), can_cut(code, cut), items.size == code.size
+
+  claim kept(items, code, cut).count_of(item) <= items.count_of(item)
+
+  match cut {
+    :remove(node, first, count) => {
+      removal_leaves_a_tree(code, node, first, count)
+      spec from = after_subtrees(code, node + 1, first)
+      spec to = after_subtrees(code, node + 1, first + count)
+      prove items == items[..from] + items[from..to] + items[to..]
+    }
+    :lift(node, below) => {
+      lift_leaves_a_tree(code, node, below)
+      spec inner = end_of(code, below)
+      spec outer = end_of(code, node)
+      prove items
+        == items[..node]
+          + items[node..below]
+          + items[below..inner]
+          + items[inner..outer]
+          + items[outer..]
+    }
+  }
+}

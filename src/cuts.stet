@@ -1,7 +1,8 @@
 // A tree that's being shrunk, and the ways to cut it down. All three kinds are shrunk in this form.
 
 import ./cut_laws {
-  can_cut, children_are_inside, code_after, end_of, kept, lift_leaves_a_tree, removal_leaves_a_tree,
+  can_cut, children_are_inside, code_after, cut_repeats_nothing, end_of, kept, lift_leaves_a_tree,
+  removal_leaves_a_tree,
 }
 import ./preorder { after_subtrees, is_tree_code }
 
@@ -106,6 +107,17 @@ pub fn Traced.after(self, cut: Cut) -> Traced {
   claim result.is_left_by(self, cut)
   claim result.code.size < @code.size
   claim if cut is :remove(node, _, _) { node < result.code.size }
+
+  // The user keeps values by origin. No cut makes one up, repeats one, or gives one more children.
+  claim every node, origin in result.origins {
+    any before in 0..@code.size {
+      @origins[before] == origin and result.code[node] <= @code[before]
+    }
+  }
+
+  claim every origin: Int { result.origins.count_of(origin) <= @origins.count_of(origin) } by {
+    cut_repeats_nothing(@origins, @code, cut, origin)
+  }
 
   match cut {
     :remove(node, first, count) => {

@@ -3,6 +3,7 @@
 A Stet package that draws random trees of an exact size, for testing. You give it a number of nodes,
 or how many nodes should have each number of children, and every tree that fits is equally likely.
 It takes linear time, with no recursion and no retries, and folds the result into your own type.
+If a tree shows a bug, the package can shrink it.
 
 Add it with `stet add PATH_TO_THIS_FOLDER local/randomtrees`, and then:
 
@@ -58,6 +59,7 @@ If your type is a `unique type`, such a copy won't compile.
 | `tree.encode()`, `decode(code)` | Turn a tree into its code and back. `decode` fails with `BadCode`. |
 | `OrderedTree.shape_of(root, limit, children_of)`, `BinaryTree.shape_of(root, limit, left_of, right_of)` | Return the shape of a tree of your own, which you can then encode. They fail with `BadShape`. |
 | `OrderedTree.shape_by_position(root, limit, count_of, child_at)` | Does the same for children that aren't kept in a list. |
+| `tree.shrink(limit, check, allowed)` | Cuts a tree down while it still shows a bug. It fails with `BadShrink`, or as your check does. |
 | `LabeledTree.from_parents(parents)`, `tree.parents()`, `tree.edges()` | Turn a list of parents into a labeled tree, and a tree into parents or `(parent, child)` pairs. `from_parents` fails with `BadParents`. |
 
 - **Counts** form a tree if there's one leaf, plus k - 1 more for each inner node with k children.
@@ -115,6 +117,72 @@ fn main() {
 - **Your nodes** are borrowed, and `child_at` is only asked for positions that a node has. If
   `count_of` gives a negative number, the call fails with `:negative_children(number)`.
 
+## Shrinking
+
+Give `shrink` a limit on its calls, and a check that says whether a tree shows the bug. With each tree,
+the check gets its origins: `origins[node]` is the number that a fold's `node` had in your own tree. Look
+your values up by origin, and they stay on the same nodes.
+
+```stet
+import random
+import local/randomtrees { OrderedTree }
+
+unique type Expression = number(Int) | negate(Expression) | add(Expression, Expression)
+
+fn expression_of(tree: OrderedTree, origins: [Int], numbers: [Int]) -> Expression {
+  tree.fold<Expression>((node, take operands) => match operands.size {
+    0 => :number(numbers[origins[node]])
+    1 => :negate(operands.remove(0))
+    2 => :add(operands.remove(0), operands.remove(0))
+    else => panic("no other number of children is allowed")
+  })
+}
+
+// This has a bug: it writes the negation of a negative number as "--7".
+fn written(expression: Expression) -> Text {
+  match expression {
+    :number(n) => "{n}"
+    :negate(:number(n)) => "-{n}"
+    :negate(a) => "-({written(a)})"
+    :add(a, b) => "({written(a)} + {written(b)})"
+  }
+}
+
+fn main() {
+  var rng = random.new(1)
+  drawn = OrderedTree.draw_with_counts([401, 199, 400], edit rng)
+
+  // Every node gets a number, since one that loses its children becomes a leaf.
+  numbers = List.filled_by(drawn.size(), _ => rng.between(-9, 99))
+
+  shrunk = drawn.shrink(limit: 1000, allowed: [0, 1, 2], check: (tree, origins) => {
+    written(expression_of(tree, origins, numbers)).contains("--")
+  })
+
+  // This prints "--3 is left of nodes [369, 370], after 16 calls".
+  small = written(expression_of(shrunk.tree, shrunk.origins, numbers))
+  Console.print("{small} is left of nodes {shrunk.origins}, after {shrunk.calls} calls")
+}
+```
+
+- **There are three steps.** One removes a child of a node, and one all of its children, with everything
+  below them. The third puts a child in its parent's place, and the parent and its other subtrees go.
+- **The first call** gets your own tree. Each later one gets a tree that's one or more steps from the
+  last that your check said yes to. The same request and answers always give the same result.
+- **Ordered children** keep their order. **Binary children** keep their sides, but one that takes its
+  parent's place takes its parent's side. **Labeled nodes** are numbered again from 0, in their old order.
+- **`allowed`** lists the numbers of children that a node may have, in any order. Leave it out to allow all.
+- **The result** is a `Shrunk`. Its `tree` is the last that your check said yes to, and it also has
+  `origins`, `calls` and `is_finished`. Finished means that your check said no to every single step from
+  that tree that gives an allowed one. If the calls run out first, you get the tree so far.
+- **It fails** with the first of these that applies: `:limit_too_low(limit)` if that's below 1,
+  `:not_allowed(node, children)` for the lowest such node of your tree, and `:no_bug` if your check says no
+  to your tree. Only the last makes a call. If your check fails, shrinking stops with that failure.
+- **Large trees take few calls,** as large parts are tried first. If a bug needs two given nodes of
+  100,000, shrinking finishes within 1,000 calls and usually takes about 100, with all numbers allowed
+  or just 0 and 2. A result has up to three single steps for each node, and each takes a call. The time
+  for each call, and the memory, are linear in the tree.
+
 ## Random numbers
 
 A source is a `random.Rng`, or a type of your own that says how to pick a number below a bound:
@@ -167,6 +235,17 @@ tree then has the right size and counts, but isn't fair.
   fault that it names is real. **`edges`** has each parent and child once, in order of the children.
 - **Depth.** Drawing from an `Rng`, `decode`, `from_parents`, folding, and a labeled tree's `encode`
   and `edges` always end, and don't recurse or panic.
+- **Shrinking.** All three kinds are shrunk as an ordered tree with origins, and this is proved of that
+  form. Turning your tree into it, and back for your check and the result, is only tested.
+  - The check gets your tree first. After that it gets real trees with allowed numbers of children, each
+    made from its last yes by removing neighboring children, or putting a descendant in a node's place.
+    Each node that's left keeps its origin.
+  - The result is the last yes, with the true number of calls, which is within the limit. If it's called
+    finished, the check said no to every allowed single step from it. If not, all the calls were used.
+  - It fails only for the first reason that applies, or because the check failed, and no call follows.
+- **Shrinking ends** for all three kinds, whatever the check answers, and doesn't recurse. For an ordered
+  tree it doesn't panic either. That a labeled tree is still a tree in the other form and back, and that
+  a binary node has at most two children, is checked on every call.
 
 ### Where the proofs stop
 
@@ -178,8 +257,9 @@ tree then has the right size and counts, but isn't fair.
   demo and the benchmark. But a draw is the same code for every source, and can't tell them apart.
 - In the same way, the folds and the ways to read a shape are proved for sample types, and the latter
   for functions that have no effects. What's said of cycles is proved for numbered nodes.
-- A claim can't see the calls of your function, so those of a fold are about a one-line helper that
-  calls it. That nothing else calls it is only tested.
+- Shrinking is proved for sample checks, one of which gives any answers and may fail at any call.
+- A claim can't see the calls of your function, so those of a fold or a shrink are about a one-line
+  helper that calls it. That nothing else calls it is only tested.
 
 ## What's only tested
 
@@ -189,9 +269,13 @@ tree then has the right size and counts, but isn't fair.
   the first failure.
 - **That a drawn tree comes back** when it's folded into a type of your own and its shape is read.
 - **That reading a shape does no more work** than the smaller of the limit and the tree calls for.
+- **The sides and labels of a shrunk tree,** and the origins that shrinking starts from. Every call for
+  small trees of each kind is compared with a slow model of the three steps. That also tests that a
+  result which is finished is called so, and that the same answers give the same calls.
+- **How many calls shrinking takes,** on nine shapes of about 100,000 nodes, and its time and memory.
 - **The wording of the messages.**
-- **Speed.** test/large.sh draws, encodes, decodes, folds and reads back trees of two million nodes,
-  including a path and a star. In bench/main.stet, drawing ten million nodes took about half a second
+- **Speed.** test/large.sh draws, encodes, decodes, folds, reads back and shrinks trees of two million
+  nodes, including a path and a star. In bench/main.stet, drawing ten million nodes took about half a second
   or less for an ordered or a binary tree, and at most two seconds for a labeled one.
 
 The tests also check the proofs' definitions from outside. They give each draw every possible series

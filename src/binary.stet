@@ -264,8 +264,6 @@ fn BinaryTree.cut_down_to(self, traced: Traced, ends: [Int]) -> BinaryTree {
 
   var code = List<Branches>()
   for node, children in traced.code {
-    invariant children_in(code) == traced.code[..node]
-
     origin = traced.origins[node]
     code.push(match children {
       0 => :leaf

@@ -61,11 +61,9 @@ pub proof fn children_are_inside(code: [Int], node: Int, count: Int) {
       and end_of(code, child) == after_subtrees(code, node + 1, count + 1)
   }
 
-  subtrees_end_when_full(code, node, 1)
   subtrees_follow_on(code, node + 1, count, code[node] - count)
   if count < code[node] {
     child_is_a_node(code, node, count)
-    subtrees_follow_on(code, node + 1, count, 1)
     subtrees_follow_on(code, node + 1, count + 1, code[node] - count - 1)
   }
 }
@@ -103,8 +101,9 @@ pub proof fn removal_leaves_a_tree(code: [Int], node: Int, first: Int, count: In
   subtrees_end_when_full(code, node + 1, first)
   subtrees_follow_on(code, node + 1, first, count)
   subtrees_end_when_full(code, from, count)
+
+  // Up to the gap there are `count` fewer places to fill, and after it as many as there were.
   spec left = fewer[..from] + fewer[to..]
-  prove every at in 0..=node { left[..at].sum() == code[..at].sum() }
   prove every at in node + 1..=from { left[..at].sum() == code[..at].sum() - count }
   prove every at in from..=left.size {
     left[..at].sum() - at == code[..at + to - from].sum() - (at + to - from)
@@ -121,7 +120,8 @@ pub proof fn lift_leaves_a_tree(code: [Int], node: Int, below: Int) {
   subtrees_end_when_full(code, below, 1)
   spec end = end_of(code, node)
   spec size = end_of(code, below) - below
-  prove below + size <= end
+
+  // The lifted subtree fills one place, as the one that it replaces did.
   spec left = code[..node] + code[below..below + size] + code[end..]
   prove every at in 0..=node { left[..at].sum() == code[..at].sum() }
   prove every at in node..=node + size {
@@ -149,12 +149,7 @@ pub proof fn cut_repeats_nothing(items: [Int], code: [Int], cut: Cut, item: Int)
   claim kept(items, code, cut).count_of(item) <= items.count_of(item)
 
   match cut {
-    :remove(node, first, count) => {
-      removal_leaves_a_tree(code, node, first, count)
-      spec from = after_subtrees(code, node + 1, first)
-      spec to = after_subtrees(code, node + 1, first + count)
-      prove items == items[..from] + items[from..to] + items[to..]
-    }
+    :remove(node, first, count) => removal_leaves_a_tree(code, node, first, count)
     :lift(node, below) => {
       lift_leaves_a_tree(code, node, below)
       spec inner = end_of(code, below)

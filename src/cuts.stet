@@ -44,7 +44,6 @@ pub fn Traced.new(take code: List<Int>, take origins: List<Int>) -> Traced {
 
   var ends = List.filled(code.size, 0)
   for node in reverse 0..code.size {
-    invariant ends.size == code.size
     invariant every later in node..code.size {
       ends[later] == end_of(code, later) and later < ends[later] <= code.size
     }
@@ -57,7 +56,6 @@ pub fn Traced.new(take code: List<Int>, take origins: List<Int>) -> Traced {
       end = ends[end]
     }
 
-    proof children_are_inside(code, node, code[node])
     ends[node] = end
   }
 
@@ -87,7 +85,6 @@ pub fn Traced.child_bounds(self, node: Int) -> List<Int> {
 
   var bounds: List<Int> = [node + 1]
   for at in 0..@code[node] {
-    invariant bounds.size == at + 1
     invariant every earlier, bound in bounds { bound == after_subtrees(@code, node + 1, earlier) }
     invariant every earlier in 0..at {
       node < bounds[earlier] < @ends[node] and @ends[bounds[earlier]] <= @ends[node]
@@ -97,7 +94,6 @@ pub fn Traced.child_bounds(self, node: Int) -> List<Int> {
     bounds.push(@ends[bounds[at]])
   }
 
-  proof children_are_inside(@code, node, @code[node])
   bounds
 }
 

@@ -26,7 +26,6 @@ pub fn large_cuts(tree: Traced, allowed: Allowed, least: Int, accepted: Cut?) ->
 
   while node < tree.code.size {
     decreases tree.code.size - node
-    invariant 0 <= node and every cut in cuts { allowed.lets_cut(tree, cut) }
 
     if tree.size_of(node) <= least {
       node = tree.ends[node]

@@ -95,21 +95,17 @@ fn single_steps(tree: Traced, allowed: Allowed) -> List<Cut> {
 
   var steps = List<Cut>()
   for node, children in tree.code {
-    invariant every step in steps { allowed.lets_cut(tree, step) }
     invariant every step: Cut {
       if node_of(step) < node and is_step(tree.code, step) and allowed.lets_cut(tree, step) {
         steps.has(step)
       }
     }
 
-    spec before = steps
     if children > 1 and allowed.has(0) { steps.push(:remove(node, 0, children)) }
 
     bounds = tree.child_bounds(node)
     for at in 0..children {
       invariant every step in steps { allowed.lets_cut(tree, step) }
-      invariant every step in before { steps.has(step) }
-      invariant if children > 1 and allowed.has(0) { steps.has(:remove(node, 0, children)) }
       invariant every earlier in 0..at { steps.has(:lift(node, bounds[earlier])) }
       invariant every step: Cut {
         if step is :remove(parent, earlier, 1)
@@ -122,16 +118,6 @@ fn single_steps(tree: Traced, allowed: Allowed) -> List<Cut> {
 
       steps.push(:lift(node, bounds[at]))
       if allowed.has(children - 1) { steps.push(:remove(node, at, 1)) }
-    }
-
-    prove every step: Cut {
-      if node_of(step) == node and is_step(tree.code, step) and allowed.lets_cut(tree, step) {
-        steps.has(step)
-      }
-    } by {
-      if step is :lift(_, below) {
-        prove any at in 0..children { bounds[at] == below }
-      }
     }
   }
 

@@ -119,9 +119,9 @@ fn main() {
 
 ## Shrinking
 
-Give `shrink` a limit on its calls, and a check that says whether a tree shows the bug. With each tree,
-the check gets its origins: `origins[node]` is the number that a fold's `node` had in your own tree. Look
-your values up by origin, and they stay on the same nodes.
+Give `shrink` a limit on its calls, and a check that says whether a tree shows the bug. With each
+tree, the check gets its origins: `origins[node]` is the number that a fold's `node` had in your own
+tree. Look your values up by origin, and they stay on the same nodes.
 
 ```stet
 import random
@@ -170,14 +170,17 @@ fn main() {
 - **The first call** gets your own tree. Each later one gets a tree that's one or more steps from the
   last that your check said yes to. The same request and answers always give the same result.
 - **Ordered children** keep their order. **Binary children** keep their sides, but one that takes its
-  parent's place takes its parent's side. **Labeled nodes** are numbered again from 0, in their old order.
-- **`allowed`** lists the numbers of children that a node may have, in any order. Leave it out to allow all.
+  parent's place takes its parent's side. **Labeled nodes** are numbered again from 0, in their old
+  order.
+- **`allowed`** lists the numbers of children that a node may have, in any order. Leave it out to
+  allow all.
 - **The result** is a `Shrunk`. Its `tree` is the last that your check said yes to, and it also has
   `origins`, `calls` and `is_finished`. Finished means that your check said no to every single step from
   that tree that gives an allowed one. If the calls run out first, you get the tree so far.
 - **It fails** with the first of these that applies: `:limit_too_low(limit)` if that's below 1,
-  `:not_allowed(node, children)` for the lowest such node of your tree, and `:no_bug` if your check says no
-  to your tree. Only the last makes a call. If your check fails, shrinking stops with that failure.
+  `:not_allowed(node, children)` for the lowest such node of your tree, and `:no_bug` if your check
+  says no to your tree. Only the last makes a call. If your check fails, shrinking stops with that
+  failure.
 - **Large trees take few calls,** as large parts are tried first. If a bug needs two given nodes of
   100,000, shrinking finishes within 1,000 calls and usually takes about 100, with all numbers allowed
   or just 0 and 2. A result has up to three single steps for each node, and each takes a call. The time
@@ -243,9 +246,9 @@ tree then has the right size and counts, but isn't fair.
   - The result is the last yes, with the true number of calls, which is within the limit. If it's called
     finished, the check said no to every allowed single step from it. If not, all the calls were used.
   - It fails only for the first reason that applies, or because the check failed, and no call follows.
-- **Shrinking ends** for all three kinds, whatever the check answers, and doesn't recurse. For an ordered
-  tree it doesn't panic either. That a labeled tree is still a tree in the other form and back, and that
-  a binary node has at most two children, is checked on every call.
+- **Shrinking ends** for all three kinds, whatever the check answers, and doesn't recurse. For an
+  ordered tree it doesn't panic either. That a labeled tree is still a tree in the other form and
+  back, and that a binary node has at most two children, is checked on every call.
 
 ### Where the proofs stop
 
@@ -275,8 +278,8 @@ tree then has the right size and counts, but isn't fair.
 - **How many calls shrinking takes,** on nine shapes of about 100,000 nodes, and its time and memory.
 - **The wording of the messages.**
 - **Speed.** test/large.sh draws, encodes, decodes, folds, reads back and shrinks trees of two million
-  nodes, including a path and a star. In bench/main.stet, drawing ten million nodes took about half a second
-  or less for an ordered or a binary tree, and at most two seconds for a labeled one.
+  nodes, including a path and a star. In bench/main.stet, drawing ten million nodes took about half a
+  second or less for an ordered or a binary tree, and at most two seconds for a labeled one.
 
 The tests also check the proofs' definitions from outside. They give each draw every possible series
 of answers, for up to between 4 and 7 nodes, and compare the folds and codes with plain recursive

@@ -23,6 +23,11 @@ None.
     if my check said no to every single step from it that gives an allowed tree.
 12. Shrinking always ends within my limit of calls, whatever my check answers, and no tree is too deep
     for it.
+13. If I give a size and a number of leaves, the tree has exactly both, and is as likely as any other
+    of its kind that has them.
+14. A size and a number of leaves are refused only if the size is below 1 or above 2^48, the number is
+    negative, or no tree of that kind and size has that many. I'm told the first of those that applies,
+    and a surplus or a shortage is the distance to the nearest number of leaves that such a tree has.
 
 ## Other rules
 - A draw asks its source for a fixed series of numbers, each below a bound, and never throws a tree

@@ -5,7 +5,8 @@ import ./binary_shape_laws {
   found_nodes_are_there, has_shape, is_on_course, is_over_limit, visit_keeps_course,
 }
 import ./counts {
-  Refusal, check_size, describe_a_tree, has_counts, is_fault_of_counts, is_fault_of_size,
+  Refusal, check_leaves, check_size, describe_a_tree, has_counts, is_fault_of_counts,
+  is_fault_of_size,
 }
 import ./cuts { Traced }
 import ./ordered { OrderedTree }
@@ -120,6 +121,18 @@ pub fn BinaryTree.draw_with_counts(counts: [Int; 3], edit source: any Source) ->
   }
 
   BinaryTree { code }
+}
+
+// Draws one of the binary trees that have `size` nodes, of which `leaves` have no children. That
+// can be from 1 to half the size, rounded up.
+pub fn BinaryTree.draw_with_leaves(size: Int, leaves: Int, edit source: any Source) -> BinaryTree
+    fails Refusal {
+  check_size(size)
+  check_leaves(leaves, most: size.ceil_div(2))
+
+  // There's one more leaf than there are forks, so the two numbers settle all three counts.
+  forks = leaves - 1
+  BinaryTree.draw_with_counts([leaves, size - leaves - forks, forks], edit source)
 }
 
 // Returns the number of nodes.

@@ -1,5 +1,5 @@
 import random
-import ./fairness { expect_fair }
+import ./fairness { expect_fair, expect_leaves_refused }
 
 data Node { left: Box<Node>?, right: Box<Node>? }
 
@@ -40,6 +40,24 @@ test "every tree with some counts is equally likely" {
       (edit series) => drawing(BinaryTree.draw_with_counts(counts, edit series)),
     )
   }
+}
+
+test "every tree with a size and a number of leaves is equally likely" {
+  size = each(1..=6)
+  for leaves, drawings in all_drawings(size).group_by(picture => picture.count("(..)")) {
+    expect_fair(
+      drawings,
+      (edit series) => drawing(BinaryTree.draw_with_leaves(size, leaves, edit series)),
+    )
+  }
+}
+
+test "a number of leaves that no tree has is refused, with the distance to the nearest" {
+  size = each(1..=8)
+  expect_leaves_refused(
+    all_drawings(size).map(picture => picture.count("(..)")),
+    (leaves, edit series) => BinaryTree.draw_with_leaves(size, leaves, edit series),
+  )
 }
 
 test "a fold gets each node's number and its children, on their own sides" {

@@ -1,5 +1,5 @@
-// Decides whether a request describes a tree. A request is a number of nodes, or a list of counts
-// in which `counts[k]` says how many nodes have k children.
+// Decides whether a request describes a tree. A request is a number of nodes, perhaps with a number
+// of leaves, or a list of counts in which `counts[k]` says how many nodes have k children.
 
 import ./rotation { is_balanced }
 
@@ -38,6 +38,15 @@ pub fn check_size(size: Int) fails Refusal {
 
   if size < 1 { fail :too_few_nodes(size) }
   if size > max_nodes { fail :too_many_nodes }
+}
+
+// A tree of the kind and size that were asked for can have from 1 to `most` leaves.
+pub fn check_leaves(leaves: Int, most: Int) fails Refusal {
+  require most >= 1
+
+  if leaves < 0 { fail :negative_count(0) }
+  if leaves == 0 { fail :leaf_shortage(1) }
+  if leaves > most { fail :leaf_surplus(leaves - most) }
 }
 
 // Returns the number of nodes in a tree with these counts.

@@ -6,7 +6,9 @@ import ./counts {
   list_nodes,
 }
 import ./cuts { Traced }
-import ./ordered_laws { code_by_counts, code_by_size, one_more_flag, shared_out, tree_code_from }
+import ./ordered_laws {
+  code_by_counts, code_by_size, one_more_flag, shared_out, shares_from, tree_code_from,
+}
 import ./ordered_shape_laws {
   count_is_here_or_below, found_nodes_are_there, has_count, has_shape, is_on_course, is_over_limit,
   listed, visit_keeps_course,
@@ -41,21 +43,7 @@ pub fn OrderedTree.draw(size: Int, edit source: any Source) -> OrderedTree fails
   }
 
   check_size(size)
-
-  // Shuffling size - 1 children with as many dividers shares the children out among `size` nodes.
-  flags = shuffled_flags(2 * (size - 1), size - 1, edit source)
-  var word = List.filled(size, 0), node = 0
-  for at, is_child in flags {
-    invariant word.size == size and node == flags[..at].count(flag => not flag) and node < size
-    invariant word[..node + 1] == shared_out(flags[..at])
-    invariant every later in node + 1..size { word[later] == 0 }
-
-    proof one_more_flag(flags, at, word)
-    word[node] += Int(is_child)
-    node += Int(not is_child)
-  }
-
-  rotate_into_tree(word)
+  rotate_into_tree(share_out(size - 1, size, edit source))
 }
 
 // Draws one of the ordered trees in which `counts[k]` nodes have k children.
@@ -80,6 +68,34 @@ pub fn OrderedTree.draw_with_counts(counts: [Int], edit source: any Source) -> O
   var word = list_nodes(counts)
   shuffle(edit word, edit source)
   rotate_into_tree(word)
+}
+
+// Returns how many of `children` each of `nodes` gets. Every such list is equally likely.
+fn share_out(children: Int, nodes: Int, edit source: any Source) -> List<Int> {
+  require children >= 0, nodes >= 1
+
+  spec before = (old source).proof_log()
+
+  claim result.size == nodes and result.sum() == children and every share in result { share >= 0 }
+  claim if before is not none {
+    was_asked(before, source.proof_log(), shuffle_bounds(children + nodes - 1))
+      and result == shares_from(children, nodes, answers_between(before, source.proof_log()))
+  }
+
+  // The children are shuffled with a divider between each node and the next.
+  flags = shuffled_flags(children + nodes - 1, children, edit source)
+  var shares = List.filled(nodes, 0), node = 0
+  for at, is_child in flags {
+    invariant shares.size == nodes and node == flags[..at].count(flag => not flag) and node < nodes
+    invariant shares[..node + 1] == shared_out(flags[..at])
+    invariant every later in node + 1..nodes { shares[later] == 0 }
+
+    proof one_more_flag(flags, at, shares)
+    shares[node] += Int(is_child)
+    node += Int(not is_child)
+  }
+
+  shares
 }
 
 fn rotate_into_tree(take word: List<Int>) -> OrderedTree {

@@ -1,5 +1,5 @@
 import random
-import ./fairness { counts_of, expect_fair }
+import ./fairness { all_lists, counts_of, expect_fair }
 
 data Rose { children: List<Rose> }
 
@@ -66,6 +66,12 @@ fn all_codes(size: Int) -> List<List<Int>> {
 }
 
 expect List.filled_by(7, n => all_codes(n + 1).size) == [1, 1, 2, 5, 14, 42, 132]
+
+test "every way to share out some children is equally likely" {
+  (children, nodes) = (each(0..=3), each(1..=4))
+  lists = all_lists(nodes, children + 1).filter(shares => shares.sum() == children)
+  expect_fair(lists, (edit series) => share_out(children, nodes, edit series))
+}
 
 test "every tree of a size is equally likely" {
   size = each(1..=5)

@@ -12,7 +12,16 @@ import ./shuffle_laws {
 pub spec fn tree_code_from(word: [Int]) -> [Int] { rotated(word, root_in(word)) }
 
 pub spec fn code_by_size(size: Int, answers: [Int]) -> [Int] {
-  tree_code_from(shared_out(shuffled(sorted_flags(2 * (size - 1), size - 1), answers)))
+  tree_code_from(shares_from(size - 1, size, answers))
+}
+
+pub spec fn shares_from(children: Int, nodes: Int, answers: [Int]) -> [Int] {
+  claim if children >= 0 and nodes >= 1 { result.size == nodes and result.sum() == children }
+  claim every share in result { share >= 0 }
+
+  proof if children >= 0 and nodes >= 1 { sorted_flags_are_set(children + nodes - 1, children) }
+
+  shared_out(shuffled(sorted_flags(children + nodes - 1, children), answers))
 }
 
 // Returns how many set flags there are in each of the stretches that the clear ones divide.
@@ -88,39 +97,39 @@ pub proof fn ways_by_size(size: Int, code: [Int]) {
 
   claim ways(bounds, answers => code_by_size(size, answers) == code) == size * symmetries(sorted)
 
-  sorted_flags_are_set(2 * (size - 1), size - 1)
   prove every root in 0..size {
     root_in(with_root_at(code, root)) == root
-      and ways(bounds, answers => shared_out(shuffled(sorted, answers)) == with_root_at(code, root))
+      and ways(bounds, answers => shares_from(size - 1, size, answers) == with_root_at(code, root))
         == symmetries(sorted)
   } by {
     root_is_found(code, root)
-    ways_to_share_out(size, with_root_at(code, root))
+    ways_to_share_out(size - 1, size, with_root_at(code, root))
   }
 
   rotations_add_up(
     bounds,
-    answers => shared_out(shuffled(sorted, answers)),
+    answers => shares_from(size - 1, size, answers),
     word => root_in(word),
     code,
     symmetries(sorted),
   )
 }
 
-proof fn ways_to_share_out(size: Int, word: [Int]) {
-  require is_balanced(word), word.size == size
+proof fn ways_to_share_out(children: Int, nodes: Int, shares: [Int]) {
+  require shares.size == nodes >= 1, shares.sum() == children, every share in shares { share >= 0 }
 
-  spec sorted = sorted_flags(2 * (size - 1), size - 1)
-  spec bounds = shuffle_bounds(2 * (size - 1))
+  spec sorted = sorted_flags(children + nodes - 1, children)
+  spec bounds = shuffle_bounds(children + nodes - 1)
 
-  claim ways(bounds, answers => shared_out(shuffled(sorted, answers)) == word) == symmetries(sorted)
+  claim ways(bounds, answers => shares_from(children, nodes, answers) == shares)
+    == symmetries(sorted)
 
-  spec flags = flags_for(word)
-  flags_give_their_shares(word)
-  prove flags.size == 2 * (size - 1)
-  flags_are_equally_likely(flags, size - 1)
+  spec flags = flags_for(shares)
+  flags_give_their_shares(shares)
+  prove flags.size == children + nodes - 1
+  flags_are_equally_likely(flags, children)
   prove every answers in all_series(bounds) {
-    (shared_out(shuffled(sorted, answers)) == word) == (shuffled(sorted, answers) == flags)
+    (shares_from(children, nodes, answers) == shares) == (shuffled(sorted, answers) == flags)
   } by {
     shares_give_their_flags(shuffled(sorted, answers))
   }

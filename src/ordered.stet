@@ -2,8 +2,8 @@
 
 import ./building { build_node, was_built }
 import ./counts {
-  Refusal, check_size, describe_a_tree, has_counts, is_fault_of_counts, is_fault_of_size,
-  list_nodes,
+  Refusal, check_leaves, check_size, describe_a_tree, has_counts, is_fault_of_counts,
+  is_fault_of_size, list_nodes,
 }
 import ./cuts { Traced }
 import ./ordered_laws {
@@ -68,6 +68,35 @@ pub fn OrderedTree.draw_with_counts(counts: [Int], edit source: any Source) -> O
   var word = list_nodes(counts)
   shuffle(edit word, edit source)
   rotate_into_tree(word)
+}
+
+// Draws one of the ordered trees that have `size` nodes, of which `leaves` have no children. That
+// can be from 1 to the size less one, or 1 if the root is the only node.
+pub fn OrderedTree.draw_with_leaves(size: Int, leaves: Int, edit source: any Source) -> OrderedTree
+    fails Refusal {
+  check_size(size)
+  check_leaves(leaves, most: max(size - 1, 1))
+  if size == 1 { return OrderedTree { code: [0] } }
+
+  // Once each parent has its first child, leaves - 1 of the size - 1 children are left.
+  parents = size - leaves
+  is_parent = shuffled_flags(size, parents, edit source)
+  extras = share_out(leaves - 1, parents, edit source)
+  rotate_into_tree(give_children(is_parent, extras))
+}
+
+// Returns each node's number of children. A parent has one, and as many more as the next of
+// `extras`.
+fn give_children(is_parent: [Bool], extras: [Int]) -> List<Int> {
+  var word = List.filled(is_parent.size, 0), parents = 0
+  for node, has_children in is_parent {
+    if has_children {
+      word[node] = 1 + extras[parents]
+      parents += 1
+    }
+  }
+
+  word
 }
 
 // Returns how many of `children` each of `nodes` gets. Every such list is equally likely.

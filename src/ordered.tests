@@ -1,5 +1,5 @@
 import random
-import ./fairness { all_lists, counts_of, expect_fair }
+import ./fairness { all_lists, counts_of, expect_fair, expect_leaves_refused }
 
 data Rose { children: List<Rose> }
 
@@ -82,6 +82,26 @@ test "every tree with some counts is equally likely" {
   for counts, codes in all_codes(each(1..=7)).group_by(code => counts_of(code)) {
     expect_fair(codes, (edit series) => OrderedTree.draw_with_counts(counts, edit series).encode())
   }
+}
+
+fn leaves_in(code: [Int]) -> Int { code.count(children => children == 0) }
+
+test "every tree with a size and a number of leaves is equally likely" {
+  size = each(1..=6)
+  for leaves, codes in all_codes(size).group_by(code => leaves_in(code)) {
+    expect_fair(
+      codes,
+      (edit series) => OrderedTree.draw_with_leaves(size, leaves, edit series).encode(),
+    )
+  }
+}
+
+test "a number of leaves that no tree has is refused, with the distance to the nearest" {
+  size = each(1..=8)
+  expect_leaves_refused(
+    all_codes(size).map(code => leaves_in(code)),
+    (leaves, edit series) => OrderedTree.draw_with_leaves(size, leaves, edit series),
+  )
 }
 
 test "a drawn tree has its size, and comes back from its code" (seed: Int, extra: u8) {

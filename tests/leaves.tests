@@ -1,6 +1,49 @@
 // Tests drawing by a size and a number of leaves, as the package's users do.
 import random
-import randomtrees { BinaryTree, Branches }
+import randomtrees { BinaryTree, Branches, OrderedTree }
+
+fn ordered_code(size: Int, leaves: Int, seed: Int = 1) -> List<Int> {
+  var rng = random.new(seed)
+  OrderedTree.draw_with_leaves(size, leaves, edit rng).encode()
+}
+
+test "small ordered trees have the shapes that their leaves allow" (seed: Int) {
+  expect ordered_code(1, 1, seed) == [0]
+  expect ordered_code(5, 1, seed) == [1, 1, 1, 1, 0]
+  expect ordered_code(5, 4, seed) == [4, 0, 0, 0, 0]
+  expect ordered_code(4, 2, seed) is [1, 2, 0, 0] | [2, 0, 1, 0] | [2, 1, 0, 0]
+}
+
+test "an ordered tree has its size and its leaves" (seed: Int, more_parents: u8, more_leaves: u8) {
+  (parents, leaves) = (1 + Int(more_parents), 1 + Int(more_leaves))
+  code = ordered_code(parents + leaves, leaves, seed)
+  expect OrderedTree.decode(code).size() == parents + leaves
+  expect code.count(children => children == 0) == leaves
+}
+
+test "an ordered tree is refused for the first reason that applies" {
+  expect ordered_code(5, 5) fails :leaf_surplus(1)
+  expect ordered_code(5, 9) fails :leaf_surplus(5)
+  expect ordered_code(1, 2) fails :leaf_surplus(1)
+  expect ordered_code(5, 0) fails :leaf_shortage(1)
+  expect ordered_code(5, -1) fails :negative_count(0)
+  expect ordered_code(0, -1) fails :too_few_nodes(0)
+  expect ordered_code((1 << 48) + 1, 0) fails :too_many_nodes
+}
+
+test "extreme numbers for an ordered tree are refused, and don't overflow" {
+  (least, most) = (Int.min_value(), Int.max_value())
+  expect ordered_code(least, most) fails :too_few_nodes(size) and size == least
+  expect ordered_code(most, least) fails :too_many_nodes
+  expect ordered_code(1 << 48, least) fails :negative_count(0)
+  expect ordered_code(1 << 48, 1 << 48) fails :leaf_surplus(1)
+  expect ordered_code(1, most) fails :leaf_surplus(amount) and amount == most - 1
+}
+
+test "an ordered tree of a million nodes can be a path or a star" {
+  expect ordered_code(1_000_000, 1) == List.filled(999_999, 1) + [0]
+  expect ordered_code(1_000_000, 999_999) == [999_999].list() + List.filled(999_999, 0)
+}
 
 fn binary_code(size: Int, leaves: Int, seed: Int = 1) -> List<Branches> {
   var rng = random.new(seed)

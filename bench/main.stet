@@ -103,5 +103,18 @@ fn main() -> u8 {
   (star[0], star[size - 1]) = (size - 1, 1)
   try_ordered(size, timed("ordered star", () => OrderedTree.draw_with_counts(star, edit rng)))
   try_labeled(size, timed("labeled star", () => LabeledTree.draw_with_counts(star, edit rng)))
+
+  // These have very few leaves, and very many.
+  few = 1 + size / 1000
+  for (name, in_ordered, in_binary) in [("few", few, few), ("many", size - few, size / 2)] {
+    try_ordered(size, timed("ordered, {name} leaves", () => {
+      OrderedTree.draw_with_leaves(size, in_ordered, edit rng)
+    }))
+
+    try_binary(size, timed("binary, {name} leaves", () => {
+      BinaryTree.draw_with_leaves(size, in_binary, edit rng)
+    }))
+  }
+
   0
 }

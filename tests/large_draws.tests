@@ -81,3 +81,15 @@ test "the counts of a large labeled tree are spread over all its labels" {
   expect_spread(tree.encode(), parent => parent < nodes / 2)
   expect_half_of_parents_are_smaller(tree, 2.0 / 3.0)
 }
+
+// If a share p of the nodes are parents, a share p of those have an only child.
+test "a large ordered tree with few or many leaves has its share of only children" {
+  leaves = each(nodes / 10, nodes * 9 / 10)
+  var rng = random.new(7)
+  code = OrderedTree.draw_with_leaves(nodes, leaves, edit rng).encode()
+  share = F64(nodes - leaves) / F64(nodes)
+  mean = F64(nodes) * share * share
+  expect_near(code.count(children => children == 1), mean, mean * (1.0 - share) * (1.0 - share))
+  expect_spread(code, children => children == 0)
+  expect_spread(code, children => children == 1)
+}

@@ -90,3 +90,10 @@ test "extreme numbers for a binary tree are refused, and don't overflow" {
 test "a binary tree of a million nodes can have a thousand leaves" {
   expect tally(binary_code(1_000_000, 1000)) == [1000, 998_001, 999]
 }
+
+// Users save their seeds.
+test "a seed draws the same trees as it always has" {
+  expect ordered_code(12, 5, seed: 2027) == [3, 1, 1, 2, 0, 0, 1, 0, 1, 2, 0, 0]
+  expect binary_code(9, 3, seed: 2027)
+    == [:both, :left, :leaf, :right, :both, :left, :leaf, :right, :leaf]
+}

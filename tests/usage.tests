@@ -25,7 +25,7 @@ fn orders(groups: [Int]) -> Int {
 
 fn catalan(n: Int) -> Int { orders([n, n]) / (n + 1) }
 
-// The first five are too large for the tests that try every series of answers.
+// All but the last are too large for the tests that try every series of answers.
 test "an Rng spreads its draws evenly" {
   expect_even(catalan(7), (edit rng) => OrderedTree.draw(8, edit rng).encode())
   expect_even(catalan(7), (edit rng) => BinaryTree.draw(7, edit rng).encode())
@@ -39,6 +39,15 @@ test "an Rng spreads its draws evenly" {
 
   expect_even(orders([4, 1, 1]) * orders([2, 3]), (edit rng) => {
     LabeledTree.draw_with_counts([4, 0, 1, 1], edit rng).parents()
+  })
+
+  // The first count is a Narayana number.
+  expect_even(orders([4, 4]) * orders([3, 5]) / 8, (edit rng) => {
+    OrderedTree.draw_with_leaves(9, 4, edit rng).encode()
+  })
+
+  expect_even(orders([3, 3, 2]) / 8 * 8, (edit rng) => {
+    BinaryTree.draw_with_leaves(8, 3, edit rng).encode()
   })
 
   expect_even(5.pow(4), (edit rng) => LabeledTree.draw(5, edit rng).parents())
@@ -82,6 +91,9 @@ test "a source that runs out still gives the right size and counts" (bytes: List
   expect OrderedTree.draw(20, edit source).size() == 20
   expect BinaryTree.draw(20, edit source).size() == 20
   expect LabeledTree.draw(20, edit source).size() == 20
+
+  expect tally(OrderedTree.draw_with_leaves(20, 7, edit source).encode())[0] == 7
+  expect BinaryTree.draw_with_leaves(20, 7, edit source).encode().count(node => node == :leaf) == 7
 }
 
 test "each kind of draw states the surplus or shortage" (only_children: u8, forks: u8, leaves: u8) {

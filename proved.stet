@@ -200,7 +200,13 @@ pub proof fn labeled_by_counts_is_fair(counts: List<Int>, a: LabeledTree, b: Lab
 
 // No request makes a draw panic or go on forever. That rules out recursion too, which might run out
 // of stack. A source or a closure of the user's own could do either, so these can't.
-pub fn draws_end(size: Int, counts: [Int], binary_counts: [Int; 3], edit rng: random.Rng) {
+pub fn draws_end(
+  size: Int,
+  leaves: Int,
+  counts: [Int],
+  binary_counts: [Int; 3],
+  edit rng: random.Rng,
+) {
   claim never panics
   claim terminates
 
@@ -210,6 +216,8 @@ pub fn draws_end(size: Int, counts: [Int], binary_counts: [Int; 3], edit rng: ra
   _ = OrderedTree.draw_with_counts(counts, edit rng) catch _ {}
   _ = BinaryTree.draw_with_counts(binary_counts, edit rng) catch _ {}
   _ = LabeledTree.draw_with_counts(counts, edit rng) catch _ {}
+  _ = OrderedTree.draw_with_leaves(size, leaves, edit rng) catch _ {}
+  _ = BinaryTree.draw_with_leaves(size, leaves, edit rng) catch _ {}
 }
 
 pub fn readers_end(code: [Int], branches: [binary.Branches], parents: [Int?]) {

@@ -1,12 +1,14 @@
 // Binary trees, in which a node may have a left child, a right child, both or neither.
 
-import ./binary_laws { bounds_by_counts, code_by_counts, code_by_size, paired, with_sides }
+import ./binary_laws {
+  bounds_by_counts, code_by_counts, code_by_size, most_leaves, paired, with_sides,
+}
 import ./binary_shape_laws {
   found_nodes_are_there, has_shape, is_on_course, is_over_limit, visit_keeps_course,
 }
 import ./counts {
   Refusal, check_leaves, check_size, describe_a_tree, has_counts, is_fault_of_counts,
-  is_fault_of_size,
+  is_fault_of_leaves, is_fault_of_size,
 }
 import ./cuts { Traced }
 import ./ordered { OrderedTree }
@@ -127,6 +129,22 @@ pub fn BinaryTree.draw_with_counts(counts: [Int; 3], edit source: any Source) ->
 // can be from 1 to half the size, rounded up.
 pub fn BinaryTree.draw_with_leaves(size: Int, leaves: Int, edit source: any Source) -> BinaryTree
     fails Refusal {
+  spec is_size_allowed = 1 <= size <= 1 << 48
+
+  claim succeeds == (is_size_allowed and 1 <= leaves <= most_leaves(size))
+  claim if fails refusal {
+    identical(source, old source)
+      and if is_size_allowed {
+        is_fault_of_leaves(refusal, leaves, most_leaves(size))
+      } else {
+        is_fault_of_size(refusal, size)
+      }
+  }
+
+  claim if succeeds {
+    result.size() == size and children_in(result.encode()).count_of(0) == leaves
+  }
+
   check_size(size)
   check_leaves(leaves, most: size.ceil_div(2))
 

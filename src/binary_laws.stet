@@ -38,6 +38,24 @@ pub spec fn code_by_counts(counts: [Int], answers: [Int]) -> [Branches] {
   with_sides(ordered_laws.code_by_counts(counts, answers[..for_shape]), answers[for_shape..])
 }
 
+pub spec fn most_leaves(size: Int) -> Int { size - size / 2 }
+
+// So no tree has a number of leaves that's refused.
+pub proof fn leaves_are_in_range(code: [Branches]) {
+  require is_tree_code(children_in(code))
+
+  claim 1 <= children_in(code).count_of(0) <= most_leaves(code.size)
+
+  nodes_add_up(children_in(code))
+}
+
+proof fn nodes_add_up(shape: [Int]) {
+  require every children in shape { 0 <= children <= 2 }
+
+  claim shape.size == shape.count_of(0) + shape.count_of(1) + shape.count_of(2)
+  claim shape.sum() == shape.count_of(1) + 2 * shape.count_of(2)
+}
+
 pub spec fn with_sides(shape: [Int], sides: [Int]) -> [Branches] {
   children = shape.last() else return []
   earlier = shape[..shape.size - 1]

@@ -44,6 +44,9 @@ pub fn check_size(size: Int) fails Refusal {
 pub fn check_leaves(leaves: Int, most: Int) fails Refusal {
   require most >= 1
 
+  claim succeeds == (1 <= leaves <= most)
+  claim if fails refusal { is_fault_of_leaves(refusal, leaves, most) }
+
   if leaves < 0 { fail :negative_count(0) }
   if leaves == 0 { fail :leaf_shortage(1) }
   if leaves > most { fail :leaf_surplus(leaves - most) }
@@ -143,6 +146,17 @@ pub spec fn is_fault_of_size(refusal: Refusal, size: Int) -> Bool {
     refusal is :too_few_nodes(given) and given == size
   } else {
     refusal is :too_many_nodes
+  }
+}
+
+// `refusal` says how far `leaves` is from the nearest number from 1 to `most`, unless it's
+// negative.
+pub spec fn is_fault_of_leaves(refusal: Refusal, leaves: Int, most: Int) -> Bool {
+  match refusal {
+    :negative_count(children) => leaves < 0 and children == 0
+    :leaf_shortage(amount) => 0 <= leaves < 1 and leaves + amount == 1
+    :leaf_surplus(amount) => leaves > most and leaves - amount == most
+    :too_few_nodes(_) | :too_many_nodes => false
   }
 }
 

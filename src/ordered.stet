@@ -3,11 +3,11 @@
 import ./building { build_node, was_built }
 import ./counts {
   Refusal, check_leaves, check_size, describe_a_tree, has_counts, is_fault_of_counts,
-  is_fault_of_size, list_nodes,
+  is_fault_of_leaves, is_fault_of_size, list_nodes,
 }
 import ./cuts { Traced }
 import ./ordered_laws {
-  code_by_counts, code_by_size, one_more_flag, shared_out, shares_from, tree_code_from,
+  code_by_counts, code_by_size, most_leaves, one_more_flag, shared_out, shares_from, tree_code_from,
 }
 import ./ordered_shape_laws {
   count_is_here_or_below, found_nodes_are_there, has_count, has_shape, is_on_course, is_over_limit,
@@ -74,6 +74,22 @@ pub fn OrderedTree.draw_with_counts(counts: [Int], edit source: any Source) -> O
 // can be from 1 to the size less one, or 1 if the root is the only node.
 pub fn OrderedTree.draw_with_leaves(size: Int, leaves: Int, edit source: any Source) -> OrderedTree
     fails Refusal {
+  spec is_size_allowed = 1 <= size <= 1 << 48
+
+  claim succeeds == (is_size_allowed and 1 <= leaves <= most_leaves(size))
+  claim if fails refusal {
+    identical(source, old source)
+      and if is_size_allowed {
+        is_fault_of_leaves(refusal, leaves, most_leaves(size))
+      } else {
+        is_fault_of_size(refusal, size)
+      }
+  }
+
+  claim if succeeds {
+    result.size() == size and result.encode().count_of(0) == leaves
+  }
+
   check_size(size)
   check_leaves(leaves, most: max(size - 1, 1))
   if size == 1 { return OrderedTree { code: [0] } }
@@ -88,8 +104,19 @@ pub fn OrderedTree.draw_with_leaves(size: Int, leaves: Int, edit source: any Sou
 // Returns each node's number of children. A parent has one, and as many more as the next of
 // `extras`.
 fn give_children(is_parent: [Bool], extras: [Int]) -> List<Int> {
+  proved require extras.size == is_parent.count(flag => flag), every extra in extras { extra >= 0 }
+  proved require extras.size + extras.sum() == is_parent.size - 1
+
+  claim is_balanced(result) and result.size == is_parent.size
+  claim result.count_of(0) == is_parent.size - extras.size
+
   var word = List.filled(is_parent.size, 0), parents = 0
   for node, has_children in is_parent {
+    invariant word.size == is_parent.size and parents == is_parent[..node].count(flag => flag)
+    invariant word.sum() == parents + extras[..parents].sum()
+    invariant word.count_of(0) == word.size - parents
+    invariant every later in node..word.size { word[later] == 0 }
+
     if has_children {
       word[node] = 1 + extras[parents]
       parents += 1

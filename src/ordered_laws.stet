@@ -56,6 +56,17 @@ pub spec fn code_by_counts(counts: [Int], answers: [Int]) -> [Int] {
   tree_code_from(shuffled(expanded(counts), answers))
 }
 
+pub spec fn most_leaves(size: Int) -> Int {
+  if size == 1 { 1 } else { size - 1 }
+}
+
+// So no tree has a number of leaves that's refused.
+pub proof fn leaves_are_in_range(code: [Int]) {
+  require is_tree_code(code)
+
+  claim 1 <= code.count_of(0) <= most_leaves(code.size)
+}
+
 // The number of series that give a tree depends only on its counts.
 pub proof fn ways_by_counts(counts: [Int], code: [Int]) {
   require is_tree_code(code),

@@ -136,6 +136,35 @@ pub proof fn binary_by_counts_is_fair(counts: [Int; 3], a: BinaryTree, b: Binary
   binary_laws.ways_by_counts(counts, b_code)
 }
 
+pub fn binary_by_leaves<S: Source>(size: Int, leaves: Int, edit logged: Logged<S>) -> BinaryTree
+    fails Refusal {
+  spec before = (old logged).proof_log()
+
+  claim if succeeds {
+    was_asked(before, logged.proof_log(), binary_laws.bounds_by_leaves(size, leaves))
+      and result.encode()
+        == binary_laws.code_by_leaves(size, leaves, answers_between(before, logged.proof_log()))
+  }
+
+  BinaryTree.draw_with_leaves(size, leaves, edit logged)
+}
+
+pub proof fn binary_by_leaves_is_fair(size: Int, leaves: Int, a: BinaryTree, b: BinaryTree) {
+  require a.size() == size, binary.children_in(a.encode()).count_of(0) == leaves
+  require b.size() == size, binary.children_in(b.encode()).count_of(0) == leaves
+
+  spec bounds = binary_laws.bounds_by_leaves(size, leaves)
+  spec a_code = a.encode()
+  spec b_code = b.encode()
+
+  claim ways(bounds, answers => binary_laws.code_by_leaves(size, leaves, answers) == a_code)
+    == ways(bounds, answers => binary_laws.code_by_leaves(size, leaves, answers) == b_code)
+    > 0
+
+  binary_laws.ways_by_leaves(size, leaves, a_code)
+  binary_laws.ways_by_leaves(size, leaves, b_code)
+}
+
 pub fn labeled_by_size<S: Source>(size: Int, edit logged: Logged<S>) -> LabeledTree fails Refusal {
   spec before = (old logged).proof_log()
 

@@ -1,7 +1,8 @@
 // Binary trees, in which a node may have a left child, a right child, both or neither.
 
 import ./binary_laws {
-  bounds_by_counts, code_by_counts, code_by_size, most_leaves, paired, with_sides,
+  bounds_by_counts, bounds_by_leaves, code_by_counts, code_by_leaves, code_by_size, most_leaves,
+  paired, with_sides,
 }
 import ./binary_shape_laws {
   found_nodes_are_there, has_shape, is_on_course, is_over_limit, visit_keeps_course,
@@ -129,6 +130,7 @@ pub fn BinaryTree.draw_with_counts(counts: [Int; 3], edit source: any Source) ->
 // can be from 1 to half the size, rounded up.
 pub fn BinaryTree.draw_with_leaves(size: Int, leaves: Int, edit source: any Source) -> BinaryTree
     fails Refusal {
+  spec before = (old source).proof_log()
   spec is_size_allowed = 1 <= size <= 1 << 48
 
   claim succeeds == (is_size_allowed and 1 <= leaves <= most_leaves(size))
@@ -143,6 +145,12 @@ pub fn BinaryTree.draw_with_leaves(size: Int, leaves: Int, edit source: any Sour
 
   claim if succeeds {
     result.size() == size and children_in(result.encode()).count_of(0) == leaves
+  }
+
+  claim if succeeds and before is not none {
+    was_asked(before, source.proof_log(), bounds_by_leaves(size, leaves))
+      and result.encode()
+        == code_by_leaves(size, leaves, answers_between(before, source.proof_log()))
   }
 
   check_size(size)

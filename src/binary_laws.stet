@@ -38,6 +38,18 @@ pub spec fn code_by_counts(counts: [Int], answers: [Int]) -> [Branches] {
   with_sides(ordered_laws.code_by_counts(counts, answers[..for_shape]), answers[for_shape..])
 }
 
+pub spec fn counts_by_leaves(size: Int, leaves: Int) -> [Int] {
+  [leaves, size + 1 - 2 * leaves, leaves - 1]
+}
+
+pub spec fn bounds_by_leaves(size: Int, leaves: Int) -> [Int] {
+  bounds_by_counts(counts_by_leaves(size, leaves))
+}
+
+pub spec fn code_by_leaves(size: Int, leaves: Int, answers: [Int]) -> [Branches] {
+  code_by_counts(counts_by_leaves(size, leaves), answers)
+}
+
 pub spec fn most_leaves(size: Int) -> Int { size - size / 2 }
 
 // So no tree has a number of leaves that's refused.
@@ -159,6 +171,22 @@ pub proof fn ways_by_counts(counts: [Int], code: [Branches]) {
     answers => ordered_laws.code_by_counts(counts, answers) == shape,
     1,
   )
+}
+
+// The number of series that give a tree depends only on its size and its leaves.
+pub proof fn ways_by_leaves(size: Int, leaves: Int, code: [Branches]) {
+  require is_tree_code(children_in(code)), children_in(code).count_of(0) == leaves
+  require code.size == size <= max_nodes
+
+  spec counts = counts_by_leaves(size, leaves)
+
+  claim ways(
+    bounds_by_leaves(size, leaves),
+    answers => code_by_leaves(size, leaves, answers) == code,
+  ) == size * symmetries(expanded(counts))
+
+  nodes_add_up(children_in(code))
+  ways_by_counts(counts, code)
 }
 
 proof fn ways_to_give_sides(counts: [Int], code: [Branches], start: [Int]) {

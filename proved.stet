@@ -77,6 +77,35 @@ pub proof fn ordered_by_counts_is_fair(counts: List<Int>, a: OrderedTree, b: Ord
   ordered_laws.ways_by_counts(counts, b_code)
 }
 
+pub fn ordered_by_leaves<S: Source>(size: Int, leaves: Int, edit logged: Logged<S>) -> OrderedTree
+    fails Refusal {
+  spec before = (old logged).proof_log()
+
+  claim if succeeds {
+    was_asked(before, logged.proof_log(), ordered_laws.bounds_by_leaves(size))
+      and result.encode()
+        == ordered_laws.code_by_leaves(size, leaves, answers_between(before, logged.proof_log()))
+  }
+
+  OrderedTree.draw_with_leaves(size, leaves, edit logged)
+}
+
+pub proof fn ordered_by_leaves_is_fair(size: Int, leaves: Int, a: OrderedTree, b: OrderedTree) {
+  require a.size() == size, a.encode().count_of(0) == leaves
+  require b.size() == size, b.encode().count_of(0) == leaves
+
+  spec bounds = ordered_laws.bounds_by_leaves(size)
+  spec a_code = a.encode()
+  spec b_code = b.encode()
+
+  claim ways(bounds, answers => ordered_laws.code_by_leaves(size, leaves, answers) == a_code)
+    == ways(bounds, answers => ordered_laws.code_by_leaves(size, leaves, answers) == b_code)
+    > 0
+
+  ordered_laws.ways_by_leaves(size, leaves, a_code)
+  ordered_laws.ways_by_leaves(size, leaves, b_code)
+}
+
 pub fn binary_by_size<S: Source>(size: Int, edit logged: Logged<S>) -> BinaryTree fails Refusal {
   spec before = (old logged).proof_log()
 

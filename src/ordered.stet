@@ -7,7 +7,8 @@ import ./counts {
 }
 import ./cuts { Traced }
 import ./ordered_laws {
-  code_by_counts, code_by_size, most_leaves, one_more_flag, shared_out, shares_from, tree_code_from,
+  bounds_by_leaves, code_by_counts, code_by_leaves, code_by_size, most_leaves, one_more_flag,
+  shared_out, shares_from, tree_code_from, with_children,
 }
 import ./ordered_shape_laws {
   count_is_here_or_below, found_nodes_are_there, has_count, has_shape, is_on_course, is_over_limit,
@@ -19,7 +20,7 @@ import ./rotation { is_balanced, root_position }
 import ./shapes { BadShape, check_room }
 import ./shrinking { BadShrink, Shrunk }
 import ./shuffle_laws { shuffle_bounds }
-import ./source { Source, answers_between, shuffle, shuffled_flags, was_asked }
+import ./source { Source, answers_between, asked_in_turn, shuffle, shuffled_flags, was_asked }
 
 // The nodes are numbered from 0 in preorder, so the root is 0.
 pub type OrderedTree { code: List<Int> }
@@ -74,6 +75,7 @@ pub fn OrderedTree.draw_with_counts(counts: [Int], edit source: any Source) -> O
 // can be from 1 to the size less one, or 1 if the root is the only node.
 pub fn OrderedTree.draw_with_leaves(size: Int, leaves: Int, edit source: any Source) -> OrderedTree
     fails Refusal {
+  spec before = (old source).proof_log()
   spec is_size_allowed = 1 <= size <= 1 << 48
 
   claim succeeds == (is_size_allowed and 1 <= leaves <= most_leaves(size))
@@ -90,6 +92,12 @@ pub fn OrderedTree.draw_with_leaves(size: Int, leaves: Int, edit source: any Sou
     result.size() == size and result.encode().count_of(0) == leaves
   }
 
+  claim if succeeds and before is not none {
+    was_asked(before, source.proof_log(), bounds_by_leaves(size))
+      and result.encode()
+        == code_by_leaves(size, leaves, answers_between(before, source.proof_log()))
+  }
+
   check_size(size)
   check_leaves(leaves, most: max(size - 1, 1))
   if size == 1 { return OrderedTree { code: [0] } }
@@ -97,7 +105,18 @@ pub fn OrderedTree.draw_with_leaves(size: Int, leaves: Int, edit source: any Sou
   // Once each parent has its first child, leaves - 1 of the size - 1 children are left.
   parents = size - leaves
   is_parent = shuffled_flags(size, parents, edit source)
+  spec after_parents = source.proof_log()
   extras = share_out(leaves - 1, parents, edit source)
+  proof if before is not none {
+    asked_in_turn(
+      before,
+      after_parents,
+      source.proof_log(),
+      shuffle_bounds(size),
+      shuffle_bounds(size - 2),
+    )
+  }
+
   rotate_into_tree(give_children(is_parent, extras))
 }
 
@@ -109,6 +128,7 @@ fn give_children(is_parent: [Bool], extras: [Int]) -> List<Int> {
 
   claim is_balanced(result) and result.size == is_parent.size
   claim result.count_of(0) == is_parent.size - extras.size
+  claim result == with_children(is_parent, extras)
 
   var word = List.filled(is_parent.size, 0), parents = 0
   for node, has_children in is_parent {
@@ -116,6 +136,7 @@ fn give_children(is_parent: [Bool], extras: [Int]) -> List<Int> {
     invariant word.sum() == parents + extras[..parents].sum()
     invariant word.count_of(0) == word.size - parents
     invariant every later in node..word.size { word[later] == 0 }
+    invariant word[..node] == with_children(is_parent[..node], extras[..parents])
 
     if has_children {
       word[node] = 1 + extras[parents]

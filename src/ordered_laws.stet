@@ -3,7 +3,7 @@
 import ./counts { counts_decide_items, expanded, has_counts, max_nodes }
 import ./preorder { is_tree_code }
 import ./rotation { is_balanced, root_in, root_is_found, rotated, rotations_add_up, with_root_at }
-import ./series { all_series, ways }
+import ./series { all_series, later_answers_multiply, ways }
 import ./shuffle_laws {
   flags_are_equally_likely, orders_are_equally_likely, shuffle_bounds, shuffled, sorted_flags,
   sorted_flags_are_set, symmetries,
@@ -54,6 +54,33 @@ pub proof fn one_more_flag(flags: [Bool], at: Int, word: [Int]) {
 
 pub spec fn code_by_counts(counts: [Int], answers: [Int]) -> [Int] {
   tree_code_from(shuffled(expanded(counts), answers))
+}
+
+// The first answers choose which nodes are parents, and the rest share out the extra children.
+pub spec fn bounds_by_leaves(size: Int) -> [Int] { shuffle_bounds(size) + shuffle_bounds(size - 2) }
+
+pub spec fn code_by_leaves(size: Int, leaves: Int, answers: [Int]) -> [Int] {
+  if size == 1 { [0] } else { tree_code_from(word_by_leaves(size, leaves, answers)) }
+}
+
+spec fn word_by_leaves(size: Int, leaves: Int, answers: [Int]) -> [Int] {
+  for_parents = min(shuffle_bounds(size).size, answers.size)
+  with_children(
+    shuffled(sorted_flags(size, size - leaves), answers[..for_parents]),
+    shares_from(leaves - 1, size - leaves, answers[for_parents..]),
+  )
+}
+
+pub spec fn with_children(is_parent: [Bool], extras: [Int]) -> [Int] {
+  claim result.size == is_parent.size
+
+  has_children = is_parent.last() else return []
+  earlier = is_parent[..is_parent.size - 1]
+  if has_children and extras.last() is some(extra) {
+    with_children(earlier, extras[..extras.size - 1]) + [1 + extra]
+  } else {
+    with_children(earlier, extras) + [0]
+  }
 }
 
 pub spec fn most_leaves(size: Int) -> Int {
@@ -176,4 +203,138 @@ proof fn shares_give_their_flags(flags: [Bool]) {
   claim flags_for(shared_out(flags)) == flags
 
   if flags.size > 0 { shares_give_their_flags(flags[..flags.size - 1]) }
+}
+
+// The number of series that give a tree depends only on its size and its leaves.
+pub proof fn ways_by_leaves(size: Int, leaves: Int, code: [Int]) {
+  require is_tree_code(code), code.size == size, code.count_of(0) == leaves
+
+  spec bounds = bounds_by_leaves(size)
+  spec each = ways_for_each_word(size, leaves)
+
+  claim ways(bounds, answers => code_by_leaves(size, leaves, answers) == code)
+    == if size == 1 { 1 } else { size * each }
+
+  if size > 1 {
+    prove every root in 0..size {
+      root_in(with_root_at(code, root)) == root
+        and ways(
+          bounds,
+          answers => word_by_leaves(size, leaves, answers) == with_root_at(code, root),
+        ) == each
+    } by {
+      root_is_found(code, root)
+      ways_to_give_children(size, leaves, with_root_at(code, root))
+    }
+
+    rotations_add_up(
+      bounds,
+      answers => word_by_leaves(size, leaves, answers),
+      word => root_in(word),
+      code,
+      each,
+    )
+  }
+}
+
+pub spec fn ways_for_each_word(size: Int, leaves: Int) -> Int {
+  claim result >= 1
+
+  symmetries(sorted_flags(size - 2, leaves - 1)) * symmetries(sorted_flags(size, size - leaves))
+}
+
+proof fn ways_to_give_children(size: Int, leaves: Int, word: [Int]) {
+  require is_balanced(word), word.size == size > 1, word.count_of(0) == leaves
+
+  claim ways(bounds_by_leaves(size), answers => word_by_leaves(size, leaves, answers) == word)
+    == ways_for_each_word(size, leaves)
+
+  spec sorted = sorted_flags(size, size - leaves)
+  spec is_parent = parents_in(word)
+  spec each = symmetries(sorted_flags(size - 2, leaves - 1))
+  word_comes_apart(word)
+  prove every start in all_series(shuffle_bounds(size)) {
+    ways(shuffle_bounds(size - 2), end => word_by_leaves(size, leaves, start + end) == word)
+      == if shuffled(sorted, start) == is_parent { each } else { 0 }
+  } by {
+    ways_to_give_extras(size, leaves, word, start)
+  }
+
+  later_answers_multiply(
+    shuffle_bounds(size),
+    shuffle_bounds(size - 2),
+    answers => word_by_leaves(size, leaves, answers) == word,
+    answers => shuffled(sorted, answers) == is_parent,
+    each,
+  )
+  flags_are_equally_likely(is_parent, size - leaves)
+}
+
+proof fn ways_to_give_extras(size: Int, leaves: Int, word: [Int], start: [Int]) {
+  require is_balanced(word), word.size == size > 1, word.count_of(0) == leaves
+  require start.size == shuffle_bounds(size).size
+
+  spec bounds = shuffle_bounds(size - 2)
+  spec is_parent = shuffled(sorted_flags(size, size - leaves), start)
+
+  claim ways(bounds, end => word_by_leaves(size, leaves, start + end) == word)
+    == if is_parent == parents_in(word) {
+      symmetries(sorted_flags(size - 2, leaves - 1))
+    } else {
+      0
+    }
+
+  spec extras = extras_in(word)
+  spec has_parents = is_parent == parents_in(word)
+  word_comes_apart(word)
+  prove 1 <= leaves < size
+  sorted_flags_are_set(size, size - leaves)
+  prove every end in all_series(bounds) {
+    (word_by_leaves(size, leaves, start + end) == word)
+      == (has_parents and shares_from(leaves - 1, size - leaves, end) == extras)
+  } by {
+    parents_and_extras_decide_word(is_parent, shares_from(leaves - 1, size - leaves, end), word)
+  }
+
+  ways_to_share_out(leaves - 1, size - leaves, extras)
+}
+
+// These two undo `with_children`.
+spec fn parents_in(word: [Int]) -> [Bool] { word.map(children => children > 0) }
+
+spec fn extras_in(word: [Int]) -> [Int] {
+  claim every extra in result { extra >= 0 }
+
+  children = word.last() else return []
+  earlier = extras_in(word[..word.size - 1])
+  if children > 0 { earlier + [children - 1] } else { earlier }
+}
+
+proof fn word_comes_apart(word: [Int]) {
+  require every children in word { children >= 0 }
+
+  spec parents = word.size - word.count_of(0)
+
+  claim parents_in(word).count(flag => flag) == parents
+  claim extras_in(word).size == parents and extras_in(word).sum() == word.sum() - parents
+
+  if word.size > 0 { word_comes_apart(word[..word.size - 1]) }
+}
+
+proof fn parents_and_extras_decide_word(is_parent: [Bool], extras: [Int], word: [Int]) {
+  require is_parent.size == word.size, extras.size == is_parent.count(flag => flag)
+  require (every extra in extras { extra >= 0 }), every children in word { children >= 0 }
+
+  claim (with_children(is_parent, extras) == word)
+    == (is_parent == parents_in(word) and extras == extras_in(word))
+
+  if word.size > 0 {
+    spec last = word.size - 1
+    prove is_parent == is_parent[..last] + [is_parent[last]] and word == word[..last] + [word[last]]
+    if is_parent[last] {
+      parents_and_extras_decide_word(is_parent[..last], extras[..extras.size - 1], word[..last])
+    } else {
+      parents_and_extras_decide_word(is_parent[..last], extras, word[..last])
+    }
+  }
 }

@@ -1,9 +1,9 @@
 # randomtrees
 
 A Stet package that draws random trees of an exact size, for testing. You give it a number of nodes,
-or how many nodes should have each number of children, and every tree that fits is equally likely.
-It takes linear time, with no recursion and no retries, and folds the result into your own type.
-If a tree shows a bug, the package can shrink it.
+perhaps with a number of leaves, or how many nodes should have each number of children, and every tree
+that fits is equally likely. It takes linear time, with no recursion and no retries, and folds the
+result into your own type. If a tree shows a bug, the package can shrink it.
 
 Add it with `stet add PATH_TO_THIS_FOLDER local/randomtrees`, and then:
 
@@ -54,6 +54,8 @@ If your type is a `unique type`, such a copy won't compile.
 |-|-|
 | `draw(size, edit source)` | Draws a tree with `size` nodes, counting the leaves. |
 | `draw_with_counts(counts, edit source)` | Draws a tree in which `counts[k]` nodes have k children. For a binary tree there are three counts. |
+| `OrderedTree.draw_with_leaves(size, leaves, edit source)` | Draws a tree with `size` nodes, of which `leaves` have no children. It can have from 1 to `size - 1` leaves, or just 1 if the size is 1. |
+| `BinaryTree.draw_with_leaves(size, leaves, edit source)` | Does the same for a binary tree, which can have from 1 leaf to half of `size`, rounded up. |
 | `tree.size()` | Returns the number of nodes. |
 | `tree.fold<T>(build)` | Builds a `T` from the leaves up. |
 | `tree.encode()`, `decode(code)` | Turn a tree into its code and back. `decode` fails with `BadCode`. |
@@ -64,6 +66,9 @@ If your type is a `unique type`, such a copy won't compile.
 
 - **Counts** form a tree if there's one leaf, plus k - 1 more for each inner node with k children.
   Otherwise a draw fails with a `Refusal`, such as `:leaf_surplus(2)` or `:leaf_shortage(1)`.
+- **A number of leaves** is checked after the size. A negative one fails with `:negative_count(0)`, and
+  any other that's out of range with its distance to the nearest that's in range. So 9 leaves for an
+  ordered tree of 5 nodes is `:leaf_surplus(5)`, and 0 leaves is `:leaf_shortage(1)`.
 - **A full binary tree** with n forks has the counts `[n + 1, 0, n]`.
 - **For an unrooted labeled tree,** draw by size, and ignore the direction of `edges()`.
 - **A Prüfer sequence** here has n - 1 numbers, and ends with the root. To decode the usual one, of
@@ -213,16 +218,17 @@ tree then has the right size and counts, but isn't fair.
 
 ## What's proved
 
-- **Size and counts.** A drawn tree of any kind is a tree, and has exactly the size or the counts
-  that you asked for.
-- **Equal likelihood,** at every size, for all six draws. A draw asks its source for a series of
+- **Size and counts.** A drawn tree of any kind is a tree, and has exactly the size, the size
+  and leaves, or the counts that you asked for.
+- **Equal likelihood,** at every size, for all eight draws. A draw asks its source for a series of
   numbers whose bounds depend only on the request, so it never retries. Every tree that fits the
   request comes from the same number of those series, which isn't 0. proved.stet states this.
 - **An `Rng`** gives the same numbers as a source as it does by itself.
-- **Refusals.** A draw is refused exactly when the size is less than 1, a count is negative, there
-  would be more than 2^48 nodes, or the leaves don't match the other counts. It names the first
-  fault, gives the exact surplus or shortage, and leaves the source as it was. The counts of a tree
-  that exists are never refused.
+- **Refusals.** A draw is refused exactly when the size is less than 1, a count or the number of
+  leaves is negative, there would be more than 2^48 nodes, the leaves don't match the other counts, or
+  no tree of that kind and size has that many leaves. It names the first fault, gives the exact
+  surplus or shortage, and leaves the source as it was. The counts of a tree that exists are never
+  refused, and nor are its size and leaves.
 - **Codes.** `decode` accepts exactly the codes of trees, and `encode` gives the same code back.
   Decoding a tree's code gives the same tree. A labeled tree's code follows Prüfer's rule, and
   different codes give different parents. Any fault that `decode` names is real.
@@ -278,8 +284,9 @@ tree then has the right size and counts, but isn't fair.
 - **How many calls shrinking takes,** on nine shapes of about 100,000 nodes, and its time and memory.
 - **The wording of the messages.**
 - **Speed.** test/large.sh draws, encodes, decodes, folds, reads back and shrinks trees of two million
-  nodes, including a path and a star. In bench/main.stet, drawing ten million nodes took about half a
-  second or less for an ordered or a binary tree, and at most two seconds for a labeled one.
+  nodes, including a path, a star, and trees with very few and very many leaves. In bench/main.stet,
+  drawing ten million nodes took about half a second or less for an ordered or a binary tree, and at
+  most two seconds for a labeled one.
 
 The tests also check the proofs' definitions from outside. They give each draw every possible series
 of answers, for up to between 4 and 7 nodes, and compare the folds and codes with plain recursive

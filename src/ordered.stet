@@ -20,7 +20,7 @@ import ./rotation { is_balanced, root_position }
 import ./shapes { BadShape, check_room }
 import ./shrinking { BadShrink, Shrunk }
 import ./shuffle_laws { shuffle_bounds }
-import ./source { Source, answers_between, asked_in_turn, shuffle, shuffled_flags, was_asked }
+import ./source { Source, answers_between, shuffle, shuffled_flags, was_asked }
 
 // The nodes are numbered from 0 in preorder, so the root is 0.
 pub type OrderedTree { code: List<Int> }
@@ -105,18 +105,7 @@ pub fn OrderedTree.draw_with_leaves(size: Int, leaves: Int, edit source: any Sou
   // Once each parent has its first child, leaves - 1 of the size - 1 children are left.
   parents = size - leaves
   is_parent = shuffled_flags(size, parents, edit source)
-  spec after_parents = source.proof_log()
   extras = share_out(leaves - 1, parents, edit source)
-  proof if before is not none {
-    asked_in_turn(
-      before,
-      after_parents,
-      source.proof_log(),
-      shuffle_bounds(size),
-      shuffle_bounds(size - 2),
-    )
-  }
-
   rotate_into_tree(give_children(is_parent, extras))
 }
 
@@ -135,7 +124,6 @@ fn give_children(is_parent: [Bool], extras: [Int]) -> List<Int> {
     invariant word.size == is_parent.size and parents == is_parent[..node].count(flag => flag)
     invariant word.sum() == parents + extras[..parents].sum()
     invariant word.count_of(0) == word.size - parents
-    invariant every later in node..word.size { word[later] == 0 }
     invariant word[..node] == with_children(is_parent[..node], extras[..parents])
 
     if has_children {

@@ -252,7 +252,6 @@ proof fn ways_to_give_children(size: Int, leaves: Int, word: [Int]) {
   spec sorted = sorted_flags(size, size - leaves)
   spec is_parent = parents_in(word)
   spec each = symmetries(sorted_flags(size - 2, leaves - 1))
-  word_comes_apart(word)
   prove every start in all_series(shuffle_bounds(size)) {
     ways(shuffle_bounds(size - 2), end => word_by_leaves(size, leaves, start + end) == word)
       == if shuffled(sorted, start) == is_parent { each } else { 0 }
@@ -330,7 +329,6 @@ proof fn parents_and_extras_decide_word(is_parent: [Bool], extras: [Int], word: 
 
   if word.size > 0 {
     spec last = word.size - 1
-    prove is_parent == is_parent[..last] + [is_parent[last]] and word == word[..last] + [word[last]]
     if is_parent[last] {
       parents_and_extras_decide_word(is_parent[..last], extras[..extras.size - 1], word[..last])
     } else {

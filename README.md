@@ -220,55 +220,56 @@ tree then has the right size and counts, but isn't fair.
 
 - **Size and counts.** A drawn tree of any kind is a tree, and has exactly the size, the size
   and leaves, or the counts that you asked for.
-- **Equal likelihood,** at every size, for all eight draws. A draw asks its source for a series of
-  numbers whose bounds depend only on the request, so it never retries. Every tree that fits the
-  request comes from the same number of those series, which isn't 0. proved.stet states this.
-- **An `Rng`** gives the same numbers as a source as it does by itself.
-- **Refusals.** A draw is refused exactly when the size is less than 1, a count or the number of
-  leaves is negative, there would be more than 2^48 nodes, the leaves don't match the other counts, or
-  no tree of that kind and size has that many leaves. It names the first fault, gives the exact
-  surplus or shortage, and leaves the source as it was. The counts of a tree that exists are never
-  refused, and nor are its size and leaves.
+- **Equal likelihood.** If your source is fair, every tree that fits your request is equally likely,
+  at every size and for all eight draws. A draw never retries: the request alone decides how many
+  numbers it asks for, and their bounds. proved.stet states this.
+- **An `Rng`** gives a draw the same numbers that its own `below` would give you.
+- **Refusals.** A draw is refused exactly when no tree fits the request, a number in it is negative,
+  or there would be more than 2^48 nodes. The refusal names the first fault, gives the exact surplus
+  or shortage of leaves, and takes nothing from the source. A size is checked before its leaves.
+  Counts are checked for a negative one, then for their total, and then for their leaves.
 - **Codes.** `decode` accepts exactly the codes of trees, and `encode` gives the same code back.
   Decoding a tree's code gives the same tree. A labeled tree's code follows Prüfer's rule, and
   different codes give different parents. Any fault that `decode` names is real.
 - **Folds.** A fold that succeeds builds each node once, from what was built for that node's own
   children, in order or on their own sides, and returns what was built for the root.
-- **Shapes.** Each of the three ways to read one returns a tree within the limit, whose nodes have the
-  same children as yours, all the way down. It fails with `:over_limit`, which holds your limit, only
-  if no tree within that limit has your shape. It fails with `:negative_children` only if one of your
-  nodes gave that negative number, and never succeeds if one would.
+- **Shapes.** Each of the three ways to read a shape returns your tree's exact shape, within your
+  limit. It fails with `:over_limit` only if your tree is larger than the limit or has a cycle. It
+  fails with `:negative_children` only if one of your nodes gave that negative number, and never
+  succeeds if one would.
 - **Cycles.** However your nodes are linked, reading a shape ends, doesn't recurse or panic, and asks
   only for positions that a node has.
 - **`from_parents`** accepts exactly the lists that have one root which every node leads to, and any
   fault that it names is real. **`edges`** has each parent and child once, in order of the children.
 - **Depth.** Drawing from an `Rng`, `decode`, `from_parents`, folding, and a labeled tree's `encode`
   and `edges` always end, and don't recurse or panic.
-- **Shrinking.** All three kinds are shrunk as an ordered tree with origins, and this is proved of that
-  form. Turning your tree into it, and back for your check and the result, is only tested.
-  - The check gets your tree first. After that it gets real trees with allowed numbers of children, each
-    made from its last yes by removing neighboring children, or putting a descendant in a node's place.
-    Each node that's left keeps its origin.
-  - The result is the last yes, with the true number of calls, which is within the limit. If it's called
-    finished, the check said no to every allowed single step from it. If not, all the calls were used.
-  - It fails only for the first reason that applies, or because the check failed, and no call follows.
-- **Shrinking ends** for all three kinds, whatever the check answers, and doesn't recurse. For an
-  ordered tree it doesn't panic either. That a labeled tree is still a tree in the other form and
-  back, and that a binary node has at most two children, is checked on every call.
+- **Shrinking.** The three kinds share one search, which works on an ordered tree with origins. The
+  rules below are proved of that search. Handing it your tree, limit and allowed numbers, and turning
+  what it gives into your check's trees and your result, is only tested.
+  - Your check gets your tree first. After that it gets real trees with allowed numbers of children.
+    Each is made from the last that it said yes to, by removing neighboring children or putting a
+    descendant in a node's place. Each node that's left keeps its origin.
+  - The result is the last tree that your check said yes to. Its number of calls is true, and within
+    the limit. If it's called finished, your check said no to every allowed single step from it. If
+    not, all the calls were used.
+  - It fails only for the first reason that applies, or because your check failed, and no call follows.
+- **Shrinking ends** for all three kinds, whatever your check answers, and doesn't recurse. That it
+  never panics is proved only for an ordered tree. A binary or labeled tree is checked on every call to
+  be a tree of its kind, and shrinking would panic if it weren't.
 
 ### Where the proofs stop
 
-- They don't cover running out of memory, or a source or a function of yours that panics or never
-  returns. That a source's answer is in range is checked on every call, and a draw panics if it isn't.
-- They take it that your source gives each series equally often.
-- The claims about a source's answers are proved for a wrapper that logs them, in a field that no
-  code can read. They say nothing of a bare `Rng`, so `stet prove` notes that they're empty in the
-  demo and the benchmark. But a draw is the same code for every source, and can't tell them apart.
-- In the same way, the folds and the ways to read a shape are proved for sample types, and the latter
-  for functions that have no effects. What's said of cycles is proved for numbered nodes.
-- Shrinking is proved for sample checks, one of which gives any answers and may fail at any call.
-- A claim can't see the calls of your function, so those of a fold or a shrink are about a one-line
-  helper that calls it. That nothing else calls it is only tested.
+- **Memory and your own code.** They don't cover running out of memory, or a source or a function of
+  yours that panics or never returns.
+- **Your source.** They take it that each answer is equally likely, whatever came before. That an
+  answer is in range is checked on every call, and a draw panics if it isn't.
+- **Sample types.** Your own types and functions run the same code, but the proofs are about these:
+  - Draws use a source that notes its answers, which a draw can't tell from any other. That's why
+    `stet prove` calls those claims empty in the demo and the benchmark, which use a plain `Rng`.
+  - Folds build numbers. Shapes are read from numbered nodes, by functions that have no effects.
+  - Shrinking uses a check that gives any answers, and may fail at any call.
+- **Extra calls.** A fold or a shrink calls your function in one place, and the proofs count the calls
+  made there. That it's called nowhere else is only tested.
 
 ## What's only tested
 
@@ -289,5 +290,5 @@ tree then has the right size and counts, but isn't fair.
   most two seconds for a labeled one.
 
 The tests also check the proofs' definitions from outside. They give each draw every possible series
-of answers, for up to between 4 and 7 nodes, and compare the folds and codes with plain recursive
-versions and with examples.
+of answers, for trees of up to 4 to 7 nodes, depending on the draw. They compare the folds and codes
+with plain recursive versions and with examples.

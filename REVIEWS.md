@@ -38,3 +38,39 @@ README.md or NOTES.md names each of these gaps, so none is a bug. I tried them, 
    run that one.
 4. **The natural way to write a fold is quadratic.** With `[a] => :negate(a)`, a deep tree of 40,000
    nodes took 28 seconds, against 3 ms with `take` and `remove`. It built without a warning.
+
+## 2027-01-07, at 60b1c6b
+
+**No bug found.** This review looked where the one above didn't.
+
+### What I tried
+All of it ran outside the project.
+
+- **Shipping a program that uses the package.** After `stet add`, a program with its own sources and a
+  claim about a draw passed `stet prove`, `stet prove deps` and `stet release`. Draws also work in a
+  constant, on several cores at once, and through `any Source`. A caller can't forge a tree with braces.
+- **JavaScript and Wasm.** The tests pass with `--js` and with `--wasm`, including the one for seeds.
+  Wasm can't run the test of a source that answers out of range.
+- **Fairness at 60 nodes.** For all eight draws, the heights of ten million trees each passed a
+  chi-square test against the exact distribution. Ordered trees were tried with 7 leaves and with 53.
+- **What a fault says.** Every ordered code, Prüfer sequence and list of parents of up to 6 numbers, in
+  range or just outside it, and every binary code of up to 9. All 1.7 million answers and messages were
+  true, by a model in Python. README.md's way to decode a usual Prüfer sequence gave the textbook's tree.
+- **Other allowed numbers.** Trees of 100,000 nodes with 3 to 100,000 children to a node, and 33 lists
+  such as `[0, 3]`, `[0, 255, 256]` and the even numbers. Every shrink finished, within 3 seconds.
+- **The promise of 1,000 calls.** A search for the two nodes that cost the most, in 1,200 trees of
+  about 100,000 nodes that mix combs, paths, stars and bushes. The worst of 14,400 shrinks took 186.
+- **Every limit.** 300 labeled shrinks, run again at each limit up to 400. Each made the same first
+  calls, returned the last yes, and was finished exactly when the limit was enough.
+- **Your own types.** Trees of a million nodes, from a path to a star, folded into lists, maps, deques,
+  boxes, `Frozen` and a JSON-like variant, and read back. Each took under 2 seconds and 250 MB.
+
+### For the owner to decide
+README.md names this gap, so it isn't a bug. The four above still stand, as the code is the same.
+
+1. **If a bug needs a large tree, finishing a shrink takes minutes and gains almost nothing.** I drew
+   100,000 nodes with seed 1, and checked `tree.size() >= 32_768`, as for a 16-bit count that overflows.
+   A labeled tree was down to 32,771 nodes after 300 calls and 0.6 seconds. With no limit to speak of, it
+   took 96,745 calls and 287 seconds to finish at 32,768. An ordered tree took 42 seconds. "Finished"
+   needs up to three calls for each node that's left, and each is linear, so the time is quadratic.
+   Should README.md say that outright, and advise a limit of about 1,000?

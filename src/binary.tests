@@ -1,5 +1,5 @@
 import random
-import ./fairness { expect_fair, expect_leaves_refused }
+import /tests/helpers/every_series { expect_fair, expect_leaves_refused }
 
 data Node { left: Box<Node>?, right: Box<Node>? }
 

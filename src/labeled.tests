@@ -1,5 +1,6 @@
 import random
-import ./fairness { all_lists, counts_of, expect_fair }
+import /tests/helpers/every_series { expect_fair }
+import /tests/helpers/lists { all_lists, counts_of }
 
 // Returns every way to give each of `size` nodes a parent or none.
 fn all_parent_lists(size: Int) -> List<List<Int?>> {

@@ -1,5 +1,7 @@
 import random
-import ./fairness { all_lists, counts_of, expect_fair, expect_leaves_refused }
+import /tests/helpers/every_series { expect_fair, expect_leaves_refused }
+import /tests/helpers/lists { all_lists, counts_of }
+import /tests/helpers/own_types { Stopped }
 
 data Rose { children: List<Rose> }
 
@@ -16,8 +18,6 @@ test "a fold gets each node's number and its children, in order" {
   expect brackets(OrderedTree.decode([0])) == "0()"
   expect brackets(OrderedTree.decode([3, 1, 0, 0, 2, 0, 0])) == "0(1(2()) 3() 4(5() 6()))"
 }
-
-data Stopped { at: Int }
 
 test "a fold goes from left to right, and stops at its first failure" {
   var visited = List<Int>()

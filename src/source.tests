@@ -1,6 +1,7 @@
 import sim
 import tasks
-import ./fairness { all_lists, expect_fair }
+import /tests/helpers/every_series { expect_fair }
+import /tests/helpers/lists { all_lists }
 
 test "every order comes from one series of answers" {
   size = each(0..=5)

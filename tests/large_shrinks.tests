@@ -1,25 +1,18 @@
 // Tests that large trees shrink in few calls, whatever their shape.
 import random
 import randomtrees { BinaryTree, Branches, LabeledTree, OrderedTree, Shrunk }
-
-fn needs_both(origins: [Int], a: Int, b: Int) -> Bool { origins.has(a) and origins.has(b) }
-
-// Returns the code and the origins that are left by a check which needs nodes 10 and 90,000.
-fn shrunk_to(code: [Int], allowed: [Int]? = none) -> (List<Int>, List<Int>) {
-  shrunk =
-    OrderedTree.decode(code).shrink(1000, (_, origins) => needs_both(origins, 10, 90_000), allowed)
-  expect shrunk.is_finished
-  (shrunk.tree.encode(), shrunk.origins)
-}
+import ./helpers/needing { needs, ordered_needing }
 
 fn repeated(part: [Int], times: Int) -> List<Int> {
   List.filled_by(part.size * times, at => part[at % part.size])
 }
 
 test "a path, a star and a comb of 100,000 nodes finish within 1,000 calls" {
-  expect shrunk_to(repeated([1], 99_999) + [0]) == ([1, 0], [10, 90_000])
-  expect shrunk_to([99_999] + repeated([0], 99_999)) == ([2, 0, 0], [0, 10, 90_000])
-  expect shrunk_to(repeated([2, 0], 50_000) + [0], [0, 2]) == ([2, 0, 0], [10, 11, 90_000])
+  needed = [10, 90_000]
+  expect ordered_needing(repeated([1], 99_999) + [0], needed) == ([1, 0], [10, 90_000])
+  expect ordered_needing([99_999] + repeated([0], 99_999), needed) == ([2, 0, 0], [0, 10, 90_000])
+  expect ordered_needing(repeated([2, 0], 50_000) + [0], needed, allowed: [0, 2])
+    == ([2, 0, 0], [10, 11, 90_000])
 }
 
 type Shape = path | left_comb | right_comb | zigzag | balanced | drawn_forks | drawn | star | bushes
@@ -56,8 +49,8 @@ fn shuffled_parents(code: [Int], edit rng: random.Rng) -> List<Int?> {
 }
 
 // Two nodes need at most one more to join them.
-fn expect_finished<Tree: Owned>(shrunk: Shrunk<Tree>, a: Int, b: Int) {
-  expect shrunk.is_finished and shrunk.origins.size <= 3 and needs_both(shrunk.origins, a, b)
+fn expect_finished<Tree: Owned>(shrunk: Shrunk<Tree>, needed: [Int]) {
+  expect shrunk.is_finished and shrunk.origins.size <= 3 and needs(shrunk.origins, needed)
 }
 
 test "a large tree of any kind and shape finishes within 1,000 calls" {
@@ -67,18 +60,18 @@ test "a large tree of any kind and shape finishes within 1,000 calls" {
   code = code_of(shape, edit rng)
   is_full = code.all(children => children is 0 | 2)
   allowed: List<Int>? = if is_full and each(false, true) { [0, 2] } else { none }
-  (a, b) = each((0, code.size - 1), (rng.below(code.size), rng.below(code.size)))
+  needed = each([0, code.size - 1], [rng.below(code.size), rng.below(code.size)])
 
   ordered = OrderedTree.decode(code)
-  expect_finished(ordered.shrink(1000, (_, origins) => needs_both(origins, a, b), allowed), a, b)
+  expect_finished(ordered.shrink(1000, (_, origins) => needs(origins, needed), allowed), needed)
 
   labeled = LabeledTree.from_parents(shuffled_parents(code, edit rng))
-  expect_finished(labeled.shrink(1000, (_, origins) => needs_both(origins, a, b), allowed), a, b)
+  expect_finished(labeled.shrink(1000, (_, origins) => needs(origins, needed), allowed), needed)
 
   if code.any(children => children > 2) { return }
   sides: List<Branches> = [:leaf, :right, :both]
   binary = BinaryTree.decode(code.map(children => sides[children]))
-  expect_finished(binary.shrink(1000, (_, origins) => needs_both(origins, a, b), allowed), a, b)
+  expect_finished(binary.shrink(1000, (_, origins) => needs(origins, needed), allowed), needed)
 }
 
 // A search that started again after each yes would take tens of thousands.

@@ -1,6 +1,7 @@
 // Tests drawing by a size and a number of leaves, as the package's users do.
 import random
 import randomtrees { BinaryTree, Branches, OrderedTree }
+import ./helpers/lists { counts_of }
 
 fn ordered_code(size: Int, leaves: Int, seed: Int = 1) -> List<Int> {
   var rng = random.new(seed)
@@ -50,23 +51,18 @@ fn binary_code(size: Int, leaves: Int, seed: Int = 1) -> List<Branches> {
   BinaryTree.draw_with_leaves(size, leaves, edit rng).encode()
 }
 
-// Returns how many nodes have no child, one and two.
-fn tally(code: [Branches]) -> List<Int> {
-  List.filled_by(3, children => code.count(node => node.children == children))
-}
-
 test "small binary trees have the shapes that their leaves allow" (seed: Int) {
   expect binary_code(1, 1, seed) == [:leaf]
   expect binary_code(3, 2, seed) == [:both, :leaf, :leaf]
   expect binary_code(5, 3, seed) is [:both, :both, :leaf, :leaf, :leaf]
     | [:both, :leaf, :both, :leaf, :leaf]
-  expect tally(binary_code(10, 3, seed)) == [3, 5, 2]
+  expect counts_of(binary_code(10, 3, seed).map(node => node.children)) == [3, 5, 2]
 }
 
 test "a binary tree has its size and its leaves" (seed: Int, forks: u8, only_children: u8) {
   (size, leaves) = (1 + 2 * Int(forks) + Int(only_children), 1 + Int(forks))
   code = binary_code(size, leaves, seed)
-  expect BinaryTree.decode(code).size() == size and tally(code)[0] == leaves
+  expect BinaryTree.decode(code).size() == size and code.count(node => node == :leaf) == leaves
 }
 
 test "a binary tree is refused for the first reason that applies" {
@@ -88,7 +84,7 @@ test "extreme numbers for a binary tree are refused, and don't overflow" {
 }
 
 test "a binary tree of a million nodes can have a thousand leaves" {
-  expect tally(binary_code(1_000_000, 1000)) == [1000, 998_001, 999]
+  expect counts_of(binary_code(1_000_000, 1000).map(node => node.children)) == [1000, 998_001, 999]
 }
 
 // Users save their seeds.

@@ -1,6 +1,7 @@
 // These tests read the shapes of trees of a user's own, and see only what the package's users do.
 import random
 import randomtrees { BadShape, BinaryTree, Branches, OrderedTree }
+import ./helpers/own_types { Nest, fork_of, nest_of }
 
 // Counts a visit to `node`, and fails the test before a read that has run away can use up memory.
 fn visited(edit visits: Int, node: Int) -> Int {
@@ -206,10 +207,6 @@ test "your functions are called at most once for each node within the limit" (
   expect [listed, counted, fetched].all(calls => calls <= min(code.size, limit))
 }
 
-// These can't be copied.
-unique type Nest { inside: List<Nest>, count: Int }
-unique type Fork { left: Box<Fork>?, right: Box<Fork>? }
-
 fn nest_by_position(root: Nest, limit: Int) -> OrderedTree {
   OrderedTree.shape_by_position(root, limit, node => node.count, (node, at) => node.inside[at])
 }
@@ -230,13 +227,9 @@ test "a drawn tree is read back with a limit of its size or more" (seed: Int, ex
   size = 1 + Int(extra)
   var rng = random.new(seed)
   ordered = OrderedTree.draw(size, edit rng)
-  nest = ordered.fold<Nest>((_, take inside) => Nest { count: inside.size, inside })
+  nest = nest_of(ordered)
   binary = BinaryTree.draw(size, edit rng)
-  fork = binary.fold<Fork>((_, take left, take right) => Fork {
-    left: if take left is some(child) { Box.of(child) } else { none },
-    right: if take right is some(child) { Box.of(child) } else { none },
-  })
-
+  fork = fork_of(binary)
   for limit in [size, size + Int(room), Int.max_value()] {
     expect OrderedTree.shape_of(nest, limit, node => node.inside) == ordered
     expect nest_by_position(nest, limit) == ordered

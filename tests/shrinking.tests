@@ -1,15 +1,8 @@
 // These tests shrink trees, and see only what the package's users do.
 import random
 import randomtrees { BadShrink, BinaryTree, Branches, LabeledTree, OrderedTree, Shrunk }
-
-fn needs(origins: [Int], nodes: [Int]) -> Bool { nodes.all(node => origins.has(node)) }
-
-// Returns the code and the origins that are left by a check which needs some nodes.
-fn ordered_needing(code: [Int], nodes: [Int], allowed: [Int]? = none) -> (List<Int>, List<Int>) {
-  shrunk = OrderedTree.decode(code).shrink(1000, (_, origins) => needs(origins, nodes), allowed)
-  expect shrunk.is_finished
-  (shrunk.tree.encode(), shrunk.origins)
-}
+import ./helpers/needing { needs, ordered_needing }
+import ./helpers/own_types { Stopped }
 
 const sample = [2, 1, 0, 3, 0, 1, 0, 0]
 const two_forks = [2, 2, 0, 0, 2, 0, 0]
@@ -82,16 +75,14 @@ test "a tree that doesn't show the bug fails after one call" {
   expect calls == 1
 }
 
-data Stopped { call: Int }
-
 test "a check's own failure is passed on, and no call follows it" {
   failing = each(1, 2, 3)
   var calls = 0
   expect OrderedTree.decode(sample).shrink(1000, (_, _) => {
     calls += 1
-    if calls == failing { fail Stopped { call: calls } }
+    if calls == failing { fail Stopped { at: calls } }
     calls == 1
-  }) fails Stopped { call } and call == failing
+  }) fails Stopped { at } and at == failing
 
   expect calls == failing
 }
@@ -157,7 +148,7 @@ test "the lowest node that isn't allowed is found by its label" {
 }
 
 fn yes_or_stop(is_yes: Bool) -> Bool {
-  if not is_yes { fail Stopped { call: 2 } }
+  if not is_yes { fail Stopped { at: 2 } }
   true
 }
 
@@ -166,12 +157,12 @@ test "the other kinds fail in the same ways" {
   expect binary.shrink(0, (_, _) => true) fails BadShrink.limit_too_low(0)
   expect binary.shrink(9, (_, _) => true, [0, 2]) fails BadShrink.not_allowed(1, 1)
   expect binary.shrink(9, (_, _) => false) fails BadShrink.no_bug
-  expect binary.shrink(9, (tree, _) => yes_or_stop(tree == binary)) fails Stopped { call: 2 }
+  expect binary.shrink(9, (tree, _) => yes_or_stop(tree == binary)) fails Stopped { at: 2 }
 
   labeled = labeled_sample()
   expect labeled.shrink(0, (_, _) => true) fails BadShrink.limit_too_low(0)
   expect labeled.shrink(9, (_, _) => false) fails BadShrink.no_bug
-  expect labeled.shrink(9, (tree, _) => yes_or_stop(tree == labeled)) fails Stopped { call: 2 }
+  expect labeled.shrink(9, (tree, _) => yes_or_stop(tree == labeled)) fails Stopped { at: 2 }
 }
 
 test "a check can shrink a tree itself, and that failure is passed on too" {

@@ -1,6 +1,8 @@
 // These tests see only what the package's users do.
 import random
 import randomtrees { BadCode, BadParents, BinaryTree, LabeledTree, OrderedTree, Refusal, Source }
+import ./helpers/lists { counts_of }
+import ./helpers/own_types { Fork, Stopped, nest_of }
 
 // Draws 100 times for each tree, and applies Pearson's test. The limit is five standard deviations.
 fn expect_even<T: Key + Copy + Owned>(trees: Int, draw: fn(edit random.Rng) -> T) {
@@ -74,25 +76,20 @@ Fuzzed is Source {
   fn below(edit self, bound: Int) -> Int { Int(@bytes.pop() else 0) % bound }
 }
 
-// Returns how many of a tree's nodes have no child, one and two.
-fn tally(child_counts: [Int]) -> List<Int> {
-  List.filled_by(3, number => child_counts.count(children => children == number))
-}
-
 test "a source that runs out still gives the right size and counts" (bytes: List<u8>) {
   var source = Fuzzed { bytes }
   ordered = OrderedTree.draw_with_counts([5, 2, 4], edit source)
-  expect tally(ordered.encode()) == [5, 2, 4]
+  expect counts_of(ordered.encode()) == [5, 2, 4]
   binary = BinaryTree.draw_with_counts([5, 2, 4], edit source)
-  expect tally(binary.encode().map(node => node.children)) == [5, 2, 4]
+  expect counts_of(binary.encode().map(node => node.children)) == [5, 2, 4]
   parents = LabeledTree.draw_with_counts([5, 2, 4], edit source).parents()
-  expect tally(List.filled_by(11, node => parents.count(parent => parent == node))) == [5, 2, 4]
+  expect counts_of(List.filled_by(11, node => parents.count(parent => parent == node))) == [5, 2, 4]
 
   expect OrderedTree.draw(20, edit source).size() == 20
   expect BinaryTree.draw(20, edit source).size() == 20
   expect LabeledTree.draw(20, edit source).size() == 20
 
-  expect tally(OrderedTree.draw_with_leaves(20, 7, edit source).encode())[0] == 7
+  expect counts_of(OrderedTree.draw_with_leaves(20, 7, edit source).encode())[0] == 7
   expect BinaryTree.draw_with_leaves(20, 7, edit source).encode().count(node => node == :leaf) == 7
 }
 
@@ -109,26 +106,24 @@ test "each kind of draw states the surplus or shortage" (only_children: u8, fork
   expect rng.next() == untouched.next()
 }
 
-data Stopped {}
-
 // Notes a call of a fold's function, which fails at one node.
 fn visit(edit visited: List<Int>, node: Int, failing: Int) -> Int {
   visited.push(node)
-  if node == failing { fail Stopped {} }
+  if node == failing { fail Stopped { at: node } }
   node
 }
 
 test "a binary fold goes from left to right, and stops at its first failure" {
   var visited = List<Int>()
   tree = BinaryTree.decode([:both, :right, :leaf, :both, :leaf, :leaf])
-  expect tree.fold<Int>((node, _, _) => visit(edit visited, node, 5)) fails Stopped {}
+  expect tree.fold<Int>((node, _, _) => visit(edit visited, node, 5)) fails Stopped { at: 5 }
   expect visited == [2, 1, 4, 5]
 }
 
 test "a labeled fold stops at its first failure" {
   var visited = List<Int>()
   tree = LabeledTree.from_parents([3, 2, 0, none, 3])
-  expect tree.fold<Int>((node, _) => visit(edit visited, node, 0)) fails Stopped {}
+  expect tree.fold<Int>((node, _) => visit(edit visited, node, 0)) fails Stopped { at: 0 }
   expect visited == [1, 2, 0]
 }
 
@@ -140,19 +135,19 @@ test "a fold of any tree stops at the node that fails" (seed: Int, extra: u8) {
   // The first two kinds go in postorder.
   ordered = OrderedTree.draw(size, edit rng)
   postorder = ordered.fold<List<Int>>((node, below) => below.join([]) + [node].list())
-  expect ordered.fold<Int>((node, _) => visit(edit visited, node, failing)) fails Stopped {}
+  expect ordered.fold<Int>((node, _) => visit(edit visited, node, failing)) fails Stopped { .. }
   expect postorder.starts_with(visited) and visited.last() == failing
 
   visited.clear()
   binary = BinaryTree.draw(size, edit rng)
   binary_postorder =
     binary.fold<List<Int>>((node, left, right) => (left else []) + (right else []) + [node].list())
-  expect binary.fold<Int>((node, _, _) => visit(edit visited, node, failing)) fails Stopped {}
+  expect binary.fold<Int>((node, _, _) => visit(edit visited, node, failing)) fails Stopped { .. }
   expect binary_postorder.starts_with(visited) and visited.last() == failing
 
   visited.clear()
   labeled = LabeledTree.draw(size, edit rng)
-  expect labeled.fold<Int>((node, _) => visit(edit visited, node, failing)) fails Stopped {}
+  expect labeled.fold<Int>((node, _) => visit(edit visited, node, failing)) fails Stopped { .. }
   expect visited.find(failing) == visited.size - 1
 }
 
@@ -168,22 +163,16 @@ test "a fold calls your function once for each node of a large tree" {
   expect calls.all(times => times == 3)
 }
 
-// It can't be copied, so a fold has to move it.
-unique type Nest { inside: List<Nest> }
-
 test "a very deep tree goes into your own type and back" {
   var rng = random.new(1)
   path = OrderedTree.draw_with_counts([1, 199_999], edit rng)
-  nest = path.fold<Nest>((_, take inside) => Nest { inside })
-  expect OrderedTree.shape_of(nest, 200_000, node => node.inside) == path
+  expect OrderedTree.shape_of(nest_of(path), 200_000, node => node.inside) == path
 }
 
-data Chain { next: Box<Chain>? = none, other: Box<Chain>? = none }
-
 test "the shape of a very deep binary tree can be read" {
-  var chain = Chain {}
-  for _ in 1..200_000 { chain = Chain { next: Box.of(chain) } }
-  code = BinaryTree.shape_of(chain, 200_000, node => node.other, node => node.next).encode()
+  var chain = Fork {}
+  for _ in 1..200_000 { chain = Fork { right: Box.of(chain) } }
+  code = BinaryTree.shape_of(chain, 200_000, node => node.left, node => node.right).encode()
   expect code.size == 200_000 and code.count(node => node == :right) == 199_999
 }
 

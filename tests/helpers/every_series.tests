@@ -1,7 +1,6 @@
 // Helpers that test exactly whether a draw is fair, by giving it every series of answers in turn.
 
-import ./counts { Refusal }
-import ./source { Source }
+import randomtrees { Refusal, Source }
 
 // Its answers count up like an odometer, from one draw to the next.
 pub type EverySeries { answers: List<Int> = [], bounds: List<Int> = [], asked: Int = 0 }
@@ -65,16 +64,4 @@ pub fn expect_leaves_refused<T>(
     expect draw(leaves, edit series) fails given and given == refusal
     expect series.asked == 0
   }
-}
-
-// Returns every list of `size` numbers that are each below `bound`.
-pub fn all_lists(size: Int, bound: Int) -> List<List<Int>> {
-  if size == 0 { return [[]] }
-  all_lists(size - 1, bound).flat_map(start => List.filled_by(bound, last => start + [last].list()))
-}
-
-// Returns how many nodes have each number of children, up to the largest.
-pub fn counts_of(child_counts: [Int]) -> List<Int> {
-  most = child_counts.max() else panic("a tree has a root")
-  List.filled_by(most + 1, children => child_counts.count(each => each == children))
 }

@@ -1,56 +1,8 @@
 import random
-import /tests/helpers/every_series { expect_fair, expect_leaves_refused }
+import /tests/helpers/every_series { expect_leaves_refused }
+import /tests/helpers/small_trees { all_drawings, counts_in_drawing, drawing }
 
 data Node { left: Box<Node>?, right: Box<Node>? }
-
-fn drawing(tree: BinaryTree) -> Text {
-  tree.fold<Text>((_, left, right) => "({left else "."}{right else "."})")
-}
-
-// Returns drawings of all the trees of a size, where a dot is a missing child.
-fn all_drawings(size: Int) -> List<Text> {
-  if size == 0 { return ["."] }
-  var drawings = List<Text>()
-  for left_size in 0..size {
-    for left in all_drawings(left_size) {
-      for right in all_drawings(size - 1 - left_size) { drawings.push("({left}{right})") }
-    }
-  }
-
-  drawings
-}
-
-expect List.filled_by(6, n => all_drawings(n + 1).size) == [1, 2, 5, 14, 42, 132]
-
-fn counts_in(picture: Str) -> [Int; 3] {
-  leaves = picture.count("(..)")
-  only_children = picture.count(".") - 2 * leaves
-  [leaves, only_children, picture.count("(") - leaves - only_children]
-}
-
-test "every tree of a size is equally likely" {
-  size = each(1..=4)
-  expect_fair(all_drawings(size), (edit series) => drawing(BinaryTree.draw(size, edit series)))
-}
-
-test "every tree with some counts is equally likely" {
-  for counts, drawings in all_drawings(each(1..=6)).group_by(picture => counts_in(picture)) {
-    expect_fair(
-      drawings,
-      (edit series) => drawing(BinaryTree.draw_with_counts(counts, edit series)),
-    )
-  }
-}
-
-test "every tree with a size and a number of leaves is equally likely" {
-  size = each(1..=6)
-  for leaves, drawings in all_drawings(size).group_by(picture => picture.count("(..)")) {
-    expect_fair(
-      drawings,
-      (edit series) => drawing(BinaryTree.draw_with_leaves(size, leaves, edit series)),
-    )
-  }
-}
 
 test "a number of leaves that no tree has is refused, with the distance to the nearest" {
   size = each(1..=8)
@@ -81,9 +33,9 @@ test "a drawn tree has its size, and comes back from its code" (seed: Int, extra
   tree = BinaryTree.draw(1 + Int(extra), edit rng)
   expect BinaryTree.decode(tree.encode()) == tree
 
-  counts = counts_in(drawing(tree))
+  counts = counts_in_drawing(drawing(tree))
   expect counts.sum() == 1 + Int(extra)
-  expect counts_in(drawing(BinaryTree.draw_with_counts(counts, edit rng))) == counts
+  expect counts_in_drawing(drawing(BinaryTree.draw_with_counts(counts, edit rng))) == counts
 }
 
 test "what isn't a tree is refused" {

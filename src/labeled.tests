@@ -1,29 +1,7 @@
 import random
-import /tests/helpers/every_series { expect_fair }
-import /tests/helpers/lists { all_lists, counts_of }
-
-// Returns every way to give each of `size` nodes a parent or none.
-fn all_parent_lists(size: Int) -> List<List<Int?>> {
-  all_lists(size, size + 1).map(list => list.map(n => if n < size { some(n) } else { none }))
+import /tests/helpers/small_trees {
+  all_parent_lists, all_trees, counts_in_parents, is_a_tree, reaches_a_root,
 }
-
-fn reaches_a_root(parents: [Int?], start: Int) -> Bool {
-  var node = start
-  for _ in parents { node = parents[node] else return true }
-  false
-}
-
-fn is_a_tree(parents: [Int?]) -> Bool {
-  parents.count(parent => parent is none) == 1
-    and List.filled_by(parents.size, node => node).all(node => reaches_a_root(parents, node))
-}
-
-fn all_trees(size: Int) -> List<List<Int?>> {
-  all_parent_lists(size).filter(list => is_a_tree(list))
-}
-
-// These are Cayley's numbers, n^(n - 1).
-expect List.filled_by(5, n => all_trees(n + 1).size) == [1, 2, 9, 64, 625]
 
 // This is Prüfer's rule as a textbook gives it, which searches afresh for each leaf.
 fn plain_code(parents: [Int?]) -> List<Int> {
@@ -78,31 +56,6 @@ test "a number that isn't a node is refused" {
   expect LabeledTree.from_parents([-1, none]) fails :unknown_parent(0)
 }
 
-fn counts_in(parents: [Int?]) -> List<Int> {
-  counts_of(List.filled_by(parents.size, node => parents.count(parent => parent == node)))
-}
-
-test "every tree of a size is equally likely" {
-  size = each(1..=5)
-  expect_fair(all_trees(size), (edit series) => LabeledTree.draw(size, edit series).parents())
-}
-
-test "every tree with some counts is equally likely" {
-  for counts, trees in all_trees(each(1..=5)).group_by(parents => counts_in(parents)) {
-    expect_fair(trees, (edit series) => LabeledTree.draw_with_counts(counts, edit series).parents())
-  }
-}
-
-fn without_root(tree: LabeledTree) -> List<(Int, Int)> {
-  tree.edges().map(((a, b)) => (min(a, b), max(a, b))).sorted()
-}
-
-test "without its root, every tree of a size is still equally likely" {
-  unrooted = Set.of(all_trees(5).map(parents => without_root(LabeledTree.from_parents(parents))))
-  expect unrooted.size == 125
-  expect_fair(unrooted.keys(), (edit series) => without_root(LabeledTree.draw(5, edit series)))
-}
-
 expect LabeledTree.from_parents([3, 2, 0, none]).edges() == [(3, 0), (2, 1), (0, 2)]
 
 fn plain_text(parents: [Int?], node: Int) -> Text {
@@ -119,8 +72,8 @@ test "a drawn tree has its size, and folds as a recursion would" (seed: Int, ext
   text = tree.fold<Text>((node, children) => "{node}({children.join(" ")})")
   expect text == plain_text(parents, parents.find(none) else panic("no root"))
 
-  counts = counts_in(parents)
-  expect counts_in(LabeledTree.draw_with_counts(counts, edit rng).parents()) == counts
+  counts = counts_in_parents(parents)
+  expect counts_in_parents(LabeledTree.draw_with_counts(counts, edit rng).parents()) == counts
 }
 
 test "a request that no tree fits is refused" {

@@ -2,16 +2,10 @@ import random
 import /tests/helpers/every_series { expect_fair, expect_leaves_refused }
 import /tests/helpers/lists { all_lists, counts_of }
 import /tests/helpers/own_types { Stopped }
-
-data Rose { children: List<Rose> }
+import /tests/helpers/small_trees { Rose, all_codes, leaves_in, rose_code }
 
 fn brackets(tree: OrderedTree) -> Text {
   tree.fold<Text>((node, children) => "{node}({children.join(" ")})")
-}
-
-// This is the plain, recursive way to write a tree's code.
-fn plain_code(rose: Rose) -> List<Int> {
-  [rose.children.size].list() + rose.children.flat_map(child => plain_code(child))
 }
 
 test "a fold gets each node's number and its children, in order" {
@@ -33,7 +27,7 @@ test "a fold goes from left to right, and stops at its first failure" {
 
 test "your own tree comes back from its code" (rose: Rose) {
   code = OrderedTree.shape_of(rose, Int.max_value(), node => node.children).encode()
-  expect code == plain_code(rose)
+  expect code == rose_code(rose)
   expect OrderedTree.decode(code).fold<Rose>((_, take children) => Rose { children }) == rose
 }
 
@@ -46,54 +40,10 @@ test "a list that isn't a tree's code is refused" {
   expect OrderedTree.decode([2, -1, 1]) fails :out_of_range(1)
 }
 
-// A forest is a first tree, which is a root above a smaller forest, and then the rest.
-fn all_forests(size: Int) -> List<List<Rose>> {
-  if size == 0 { return [[]] }
-  var forests = List<List<Rose>>()
-  for below_first in 0..size {
-    for children in all_forests(below_first) {
-      for rest in all_forests(size - 1 - below_first) {
-        forests.push([Rose { children }].list() + rest)
-      }
-    }
-  }
-
-  forests
-}
-
-fn all_codes(size: Int) -> List<List<Int>> {
-  all_forests(size - 1).map(children => plain_code(Rose { children }))
-}
-
-expect List.filled_by(7, n => all_codes(n + 1).size) == [1, 1, 2, 5, 14, 42, 132]
-
 test "every way to share out some children is equally likely" {
   (children, nodes) = (each(0..=3), each(1..=4))
   lists = all_lists(nodes, children + 1).filter(shares => shares.sum() == children)
   expect_fair(lists, (edit series) => share_out(children, nodes, edit series))
-}
-
-test "every tree of a size is equally likely" {
-  size = each(1..=5)
-  expect_fair(all_codes(size), (edit series) => OrderedTree.draw(size, edit series).encode())
-}
-
-test "every tree with some counts is equally likely" {
-  for counts, codes in all_codes(each(1..=7)).group_by(code => counts_of(code)) {
-    expect_fair(codes, (edit series) => OrderedTree.draw_with_counts(counts, edit series).encode())
-  }
-}
-
-fn leaves_in(code: [Int]) -> Int { code.count(children => children == 0) }
-
-test "every tree with a size and a number of leaves is equally likely" {
-  size = each(1..=6)
-  for leaves, codes in all_codes(size).group_by(code => leaves_in(code)) {
-    expect_fair(
-      codes,
-      (edit series) => OrderedTree.draw_with_leaves(size, leaves, edit series).encode(),
-    )
-  }
 }
 
 test "a number of leaves that no tree has is refused, with the distance to the nearest" {

@@ -4,57 +4,6 @@ import randomtrees { BadCode, BadParents, BinaryTree, LabeledTree, OrderedTree, 
 import ./helpers/lists { counts_of }
 import ./helpers/own_types { Fork, Stopped, nest_of }
 
-// Draws 100 times for each tree, and applies Pearson's test. The limit is five standard deviations.
-fn expect_even<T: Key + Copy + Owned>(trees: Int, draw: fn(edit random.Rng) -> T) {
-  var rng = random.new(2027), tally = Map<T, Int>()
-  for _ in 0..100 * trees { tally.increment(draw(edit rng)) }
-  expect tally.size == trees
-
-  chi_square = F64(tally.values().sum(times => (times - 100) * (times - 100))) / 100.0
-  expect (chi_square - F64(trees - 1)).abs() < 5.0 * F64(2 * (trees - 1)).sqrt()
-}
-
-fn factorial(n: Int) -> Int {
-  if n == 0 { 1 } else { n * factorial(n - 1) }
-}
-
-// Returns how many orders there are of some items that come in groups of equal ones.
-fn orders(groups: [Int]) -> Int {
-  var count = factorial(groups.sum())
-  for size in groups { count /= factorial(size) }
-  count
-}
-
-fn catalan(n: Int) -> Int { orders([n, n]) / (n + 1) }
-
-// All but the last are too large for the tests that try every series of answers.
-test "an Rng spreads its draws evenly" {
-  expect_even(catalan(7), (edit rng) => OrderedTree.draw(8, edit rng).encode())
-  expect_even(catalan(7), (edit rng) => BinaryTree.draw(7, edit rng).encode())
-  expect_even(orders([5, 1, 2, 1]) / 9, (edit rng) => {
-    OrderedTree.draw_with_counts([5, 1, 2, 1], edit rng).encode()
-  })
-
-  expect_even(orders([4, 2, 3]) / 9 * 4, (edit rng) => {
-    BinaryTree.draw_with_counts([4, 2, 3], edit rng).encode()
-  })
-
-  expect_even(orders([4, 1, 1]) * orders([2, 3]), (edit rng) => {
-    LabeledTree.draw_with_counts([4, 0, 1, 1], edit rng).parents()
-  })
-
-  // The first count is a Narayana number.
-  expect_even(orders([4, 4]) * orders([3, 5]) / 8, (edit rng) => {
-    OrderedTree.draw_with_leaves(9, 4, edit rng).encode()
-  })
-
-  expect_even(orders([3, 3, 2]) / 8 * 8, (edit rng) => {
-    BinaryTree.draw_with_leaves(8, 3, edit rng).encode()
-  })
-
-  expect_even(5.pow(4), (edit rng) => LabeledTree.draw(5, edit rng).parents())
-}
-
 // A user's own source can use a port.
 data SystemSource {}
 

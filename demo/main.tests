@@ -1,6 +1,5 @@
 import system { FakeEnv, FakeLog, FakeStdout }
 
-// This also shows if a change gives a seed other trees, which would break users' saved seeds.
 test "the demo prints the same trees each time" {
   var stdout = FakeStdout.new()
   code = with Console = edit stdout, Log = FakeLog.new(), Env = FakeEnv.new() { main() }

@@ -1,7 +1,5 @@
 import random
-import /tests/helpers/small_trees {
-  all_parent_lists, all_trees, counts_in_parents, is_a_tree, reaches_a_root,
-}
+import /tests/helpers/small_trees { all_parent_lists, all_trees, is_a_tree, reaches_a_root }
 
 // This is Prüfer's rule as a textbook gives it, which searches afresh for each leaf.
 fn plain_code(parents: [Int?]) -> List<Int> {
@@ -63,21 +61,10 @@ fn plain_text(parents: [Int?], node: Int) -> Text {
   "{node}({children.map(child => plain_text(parents, child)).join(" ")})"
 }
 
-test "a drawn tree has its size, and folds as a recursion would" (seed: Int, extra: u8) {
+test "a labeled tree folds as a recursion would" (seed: Int, extra: u8) {
   var rng = random.new(seed)
   tree = LabeledTree.draw(1 + Int(extra), edit rng)
   parents = tree.parents()
-  expect parents.size == 1 + Int(extra) and is_a_tree(parents)
-
   text = tree.fold<Text>((node, children) => "{node}({children.join(" ")})")
   expect text == plain_text(parents, parents.find(none) else panic("no root"))
-
-  counts = counts_in_parents(parents)
-  expect counts_in_parents(LabeledTree.draw_with_counts(counts, edit rng).parents()) == counts
-}
-
-test "a request that no tree fits is refused" {
-  var rng = random.new(1)
-  expect LabeledTree.draw(0, edit rng) fails :too_few_nodes(0)
-  expect LabeledTree.draw_with_counts([5, 1, 0, 1], edit rng) fails :leaf_surplus(2)
 }

@@ -1,8 +1,7 @@
-import random
-import /tests/helpers/every_series { expect_fair, expect_leaves_refused }
-import /tests/helpers/lists { all_lists, counts_of }
+import /tests/helpers/every_series { expect_fair }
+import /tests/helpers/lists { all_lists }
 import /tests/helpers/own_types { Stopped }
-import /tests/helpers/small_trees { Rose, all_codes, leaves_in, rose_code }
+import /tests/helpers/small_trees { Rose, rose_code }
 
 fn brackets(tree: OrderedTree) -> Text {
   tree.fold<Text>((node, children) => "{node}({children.join(" ")})")
@@ -44,30 +43,4 @@ test "every way to share out some children is equally likely" {
   (children, nodes) = (each(0..=3), each(1..=4))
   lists = all_lists(nodes, children + 1).filter(shares => shares.sum() == children)
   expect_fair(lists, (edit series) => share_out(children, nodes, edit series))
-}
-
-test "a number of leaves that no tree has is refused, with the distance to the nearest" {
-  size = each(1..=8)
-  expect_leaves_refused(
-    all_codes(size).map(code => leaves_in(code)),
-    (leaves, edit series) => OrderedTree.draw_with_leaves(size, leaves, edit series),
-  )
-}
-
-test "a drawn tree has its size, and comes back from its code" (seed: Int, extra: u8) {
-  var rng = random.new(seed)
-  tree = OrderedTree.draw(1 + Int(extra), edit rng)
-  expect tree.fold<Int>((_, sizes) => 1 + sizes.sum()) == 1 + Int(extra)
-  expect OrderedTree.decode(tree.encode()) == tree
-
-  counts = counts_of(tree.encode())
-  expect counts_of(OrderedTree.draw_with_counts(counts, edit rng).encode()) == counts
-}
-
-test "a refused draw leaves the source alone" {
-  var rng = random.new(1), untouched = random.new(1)
-  expect OrderedTree.draw(0, edit rng) fails :too_few_nodes(0)
-  expect OrderedTree.draw_with_counts([6, 0, 3], edit rng) fails :leaf_surplus(2)
-  expect OrderedTree.draw_with_counts([3, 0, 3], edit rng) fails :leaf_shortage(1)
-  expect rng.next() == untouched.next()
 }

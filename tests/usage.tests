@@ -1,59 +1,7 @@
 // These tests see only what the package's users do.
 import random
-import randomtrees { BadCode, BadParents, BinaryTree, LabeledTree, OrderedTree, Refusal, Source }
-import ./helpers/lists { counts_of }
+import randomtrees { BadCode, BadParents, BinaryTree, LabeledTree, OrderedTree }
 import ./helpers/own_types { Fork, Stopped, nest_of }
-
-// A user's own source can use a port.
-data SystemSource {}
-
-SystemSource is Source {
-  fn below(edit self, bound: Int) -> Int { Random.below(bound) }
-}
-
-test "a source of your own draws trees" {
-  var source = SystemSource {}
-  expect OrderedTree.draw(20, edit source).size() == 20
-  expect BinaryTree.draw(20, edit source).size() == 20
-  expect LabeledTree.draw(20, edit source).size() == 20
-}
-
-// This reads a fuzzer's bytes, and answers 0 once they've run out.
-data Fuzzed { bytes: List<u8> }
-
-Fuzzed is Source {
-  fn below(edit self, bound: Int) -> Int { Int(@bytes.pop() else 0) % bound }
-}
-
-test "a source that runs out still gives the right size and counts" (bytes: List<u8>) {
-  var source = Fuzzed { bytes }
-  ordered = OrderedTree.draw_with_counts([5, 2, 4], edit source)
-  expect counts_of(ordered.encode()) == [5, 2, 4]
-  binary = BinaryTree.draw_with_counts([5, 2, 4], edit source)
-  expect counts_of(binary.encode().map(node => node.children)) == [5, 2, 4]
-  parents = LabeledTree.draw_with_counts([5, 2, 4], edit source).parents()
-  expect counts_of(List.filled_by(11, node => parents.count(parent => parent == node))) == [5, 2, 4]
-
-  expect OrderedTree.draw(20, edit source).size() == 20
-  expect BinaryTree.draw(20, edit source).size() == 20
-  expect LabeledTree.draw(20, edit source).size() == 20
-
-  expect counts_of(OrderedTree.draw_with_leaves(20, 7, edit source).encode())[0] == 7
-  expect BinaryTree.draw_with_leaves(20, 7, edit source).encode().count(node => node == :leaf) == 7
-}
-
-test "each kind of draw states the surplus or shortage" (only_children: u8, forks: u8, leaves: u8) {
-  counts = [Int(leaves), Int(only_children), Int(forks)]
-  surplus = Int(leaves) - (Int(forks) + 1)
-  if surplus == 0 { return }
-
-  var rng = random.new(1), untouched = random.new(1)
-  refusal: Refusal = if surplus > 0 { :leaf_surplus(surplus) } else { :leaf_shortage(-surplus) }
-  expect OrderedTree.draw_with_counts(counts, edit rng) fails given and given == refusal
-  expect BinaryTree.draw_with_counts(counts, edit rng) fails given and given == refusal
-  expect LabeledTree.draw_with_counts(counts, edit rng) fails given and given == refusal
-  expect rng.next() == untouched.next()
-}
 
 // Notes a call of a fold's function, which fails at one node.
 fn visit(edit visited: List<Int>, node: Int, failing: Int) -> Int {

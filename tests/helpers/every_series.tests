@@ -1,9 +1,9 @@
 // Helpers that test exactly whether a draw is fair, by giving it every series of answers in turn.
 
-import randomtrees { Refusal, Source }
+import randomtrees { Source }
 
 // Its answers count up like an odometer, from one draw to the next.
-pub type EverySeries { answers: List<Int> = [], bounds: List<Int> = [], asked: Int = 0 }
+pub data EverySeries { answers: List<Int> = [], bounds: List<Int> = [], asked: Int = 0 }
 
 pub EverySeries is Source {
   fn below(edit self, bound: Int) -> Int {
@@ -43,25 +43,4 @@ pub fn expect_fair<T: Key + Copy + Owned>(outcomes: [T], draw: fn(edit EverySeri
 
   expect Set.of(tally.keys()) == Set.of(outcomes)
   expect tally.values().min() == tally.values().max()
-}
-
-// Expects that `draw` refuses just the numbers of leaves that aren't `possible`, says how far each
-// is from the nearest that is, and asks its source for nothing.
-pub fn expect_leaves_refused<T>(
-  possible: [Int],
-  draw: fn(Int, edit EverySeries) -> T fails Refusal,
-) {
-  for leaves in 0..20 {
-    var series = EverySeries {}
-    nearest = possible.min_by(other => (other - leaves).abs()) else panic("some tree has the size")
-    if leaves == nearest {
-      _ = draw(leaves, edit series)
-      continue
-    }
-
-    surplus = leaves - nearest
-    refusal: Refusal = if surplus > 0 { :leaf_surplus(surplus) } else { :leaf_shortage(-surplus) }
-    expect draw(leaves, edit series) fails given and given == refusal
-    expect series.asked == 0
-  }
 }

@@ -41,42 +41,17 @@ test "a large expression is drawn in good time" {
   expect counts_in(draw_expression(counts, edit rng)) == counts
 }
 
-fn operand_count(expression: Expression) -> Int {
+fn code_of(expression: Expression) -> List<Int> {
   match expression {
-    :number(_) => 0
-    :negate(_) => 1
-    :add(_, _) => 2
+    :number(_) => [0]
+    :negate(a) => [1] + code_of(a)
+    :add(a, b) => [2] + code_of(a) + code_of(b)
   }
 }
 
-fn operand(expression: Expression, at: Int) -> read Expression {
-  match expression {
-    :negate(a) | :add(a, _) if at == 0 => a
-    :add(_, b) if at == 1 => b
-    else => panic("there's no operand at that position")
-  }
-}
-
-fn shape_of(expression: Expression, limit: Int) -> OrderedTree {
-  OrderedTree.shape_by_position(expression, limit, operand_count, operand)
-}
-
-test "an expression's shape is read a child at a time" {
-  sum: Expression = :add(:negate(:number(1)), :number(2))
-  expect shape_of(sum, 4).encode() == [2, 1, 0, 0]
-  expect shape_of(sum, 3) fails :over_limit(3)
-}
-
-test "a drawn expression is read back as the tree that was drawn" {
+test "an expression has the shape of the tree that was drawn" {
   seed = each(1..=100)
   var rng = random.new(seed), twin = random.new(seed)
   drawn = OrderedTree.draw_with_counts([5, 2, 4], edit twin)
-  expect shape_of(draw_expression([5, 2, 4], edit rng), 11) == drawn
-}
-
-test "an expression that's two million deep is read" {
-  var expression: Expression = :number(1)
-  for _ in 0..1_999_999 { expression = :negate(expression) }
-  expect shape_of(expression, 2_000_000).encode() == List.filled(1_999_999, 1) + [0]
-  expect shape_of(expression, 1_999_999) fails :over_limit(1_999_999)
+  expect code_of(draw_expression([5, 2, 4], edit rng)) == drawn.encode()
 }

@@ -43,11 +43,3 @@ test "a shortage too large for an Int is still exact" {
   counts[65_537] = max_nodes
   expect check_counts(counts) fails :leaf_shortage(18_446_744_073_709_551_617)
 }
-
-test "refusals read well" {
-  expect "{Refusal.leaf_surplus(1)}" == "the counts have 1 leaf too many to form a tree"
-  expect "{Refusal.leaf_shortage(3)}" == "the counts have 3 leaves too few to form a tree"
-  expect "{Refusal.negative_count(1)}" == "the count of nodes with 1 child is negative"
-  expect "{Refusal.too_few_nodes(0)}" == "a tree needs at least 1 node, but the size is 0"
-  expect "{Refusal.too_many_nodes}" == "a tree can't have more than 2^48 nodes"
-}

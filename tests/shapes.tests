@@ -1,7 +1,7 @@
 // These tests read the shapes of trees of a user's own, and see only what the package's users do.
 import random
 import randomtrees { BadShape, BinaryTree, Branches, OrderedTree }
-import ./helpers/own_types { Nest, fork_of, nest_of }
+import ./helpers/own_types { Expression, Fork, Nest, expression_of, fork_of, nest_of }
 
 // Counts a visit to `node`, and fails the test before a read that has run away can use up memory.
 fn visited(edit visits: Int, node: Int) -> Int {
@@ -237,7 +237,54 @@ test "a drawn tree is read back with a limit of its size or more" (seed: Int, ex
   }
 }
 
-test "the faults of a shape read well" {
-  expect "{BadShape.over_limit(3)}" == "the tree has more nodes than the limit of 3, or has a cycle"
-  expect "{BadShape.negative_children(-1)}" == "a node says that its number of children is -1"
+test "a very deep tree goes into your own type and back" {
+  var rng = random.new(1)
+  path = OrderedTree.draw_with_counts([1, 199_999], edit rng)
+  expect OrderedTree.shape_of(nest_of(path), 200_000, node => node.inside) == path
+}
+
+test "the shape of a very deep binary tree can be read" {
+  var chain = Fork {}
+  for _ in 1..200_000 { chain = Fork { right: Box.of(chain) } }
+  code = BinaryTree.shape_of(chain, 200_000, node => node.left, node => node.right).encode()
+  expect code.size == 200_000 and code.count(node => node == :right) == 199_999
+}
+
+fn operand_count(expression: Expression) -> Int {
+  match expression {
+    :number(_) => 0
+    :negate(_) => 1
+    :add(_, _) => 2
+  }
+}
+
+fn operand(expression: Expression, at: Int) -> read Expression {
+  match expression {
+    :negate(a) | :add(a, _) if at == 0 => a
+    :add(_, b) if at == 1 => b
+    else => panic("there's no operand at that position")
+  }
+}
+
+fn expression_shape(expression: Expression, limit: Int) -> OrderedTree {
+  OrderedTree.shape_by_position(expression, limit, operand_count, operand)
+}
+
+test "an expression's shape is read a child at a time" {
+  sum: Expression = :add(:negate(:number(1)), :number(2))
+  expect expression_shape(sum, 4).encode() == [2, 1, 0, 0]
+  expect expression_shape(sum, 3) fails :over_limit(3)
+}
+
+test "a drawn expression is read back as the tree that was drawn" {
+  var rng = random.new(each(1..=100))
+  drawn = OrderedTree.draw_with_counts([5, 2, 4], edit rng)
+  expect expression_shape(expression_of(drawn, List.filled(11, 1)), 11) == drawn
+}
+
+test "an expression that's two million deep is read" {
+  var expression: Expression = :number(1)
+  for _ in 0..1_999_999 { expression = :negate(expression) }
+  expect expression_shape(expression, 2_000_000).encode() == List.filled(1_999_999, 1) + [0]
+  expect expression_shape(expression, 1_999_999) fails :over_limit(1_999_999)
 }

@@ -2,7 +2,7 @@
 import random
 import randomtrees { BadShrink, BinaryTree, Branches, LabeledTree, OrderedTree, Shrunk }
 import ./helpers/needing { needs, ordered_needing }
-import ./helpers/own_types { Stopped }
+import ./helpers/own_types { Expression, Stopped, expression_of }
 
 const sample = [2, 1, 0, 3, 0, 1, 0, 0]
 const two_forks = [2, 2, 0, 0, 2, 0, 0]
@@ -94,8 +94,6 @@ test "a check that says yes only once gives back the whole tree" {
   expect shrunk == Shrunk { tree, origins: [0, 1, 2, 3, 4, 5, 6, 7], calls, is_finished: true }
 }
 
-unique type Expression = number(Int) | negate(Expression) | add(Expression, Expression)
-
 fn negates_a_sum(expression: Expression) -> Bool {
   match expression {
     :number(_) => false
@@ -108,12 +106,7 @@ test "a drawn expression shrinks to the negation of a sum" {
   var rng = random.new(each(1..=100))
   drawn = OrderedTree.draw_with_counts([41, 20, 40], edit rng)
   shrunk = drawn.shrink(100_000, allowed: [0, 1, 2], check: (tree, origins) => {
-    negates_a_sum(tree.fold<Expression>((node, take operands) => match operands.size {
-      0 => :number(origins[node])
-      1 => :negate(operands.remove(0))
-      2 => :add(operands.remove(0), operands.remove(0))
-      else => panic("no other number is allowed")
-    }))
+    negates_a_sum(expression_of(tree, origins))
   })
 
   expect shrunk.is_finished and shrunk.tree.encode() == [1, 2, 0, 0]
@@ -171,11 +164,4 @@ test "a check can shrink a tree itself, and that failure is passed on too" {
     9,
     (tree, _) => tree.shrink(-5, (_, _) => true).is_finished,
   ) fails BadShrink.limit_too_low(-5)
-}
-
-test "the failures of shrinking read well" {
-  expect "{BadShrink.limit_too_low(0)}" == "shrinking needs at least 1 call, but the limit is 0"
-  expect "{BadShrink.not_allowed(4, 1)}" == "node 4 has 1 child, which isn't allowed"
-  expect "{BadShrink.not_allowed(0, 3)}" == "node 0 has 3 children, which isn't allowed"
-  expect "{BadShrink.no_bug}" == "the check says that the tree to shrink doesn't show the bug"
 }

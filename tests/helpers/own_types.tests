@@ -20,3 +20,15 @@ pub fn fork_of(tree: BinaryTree) -> Fork {
     right: if take right is some(child) { Box.of(child) } else { none },
   })
 }
+
+pub unique type Expression = number(Int) | negate(Expression) | add(Expression, Expression)
+
+// Each leaf holds its item of `numbers`.
+pub fn expression_of(tree: OrderedTree, numbers: [Int]) -> Expression {
+  tree.fold<Expression>((node, take operands) => match operands.size {
+    0 => :number(numbers[node])
+    1 => :negate(operands.remove(0))
+    2 => :add(operands.remove(0), operands.remove(0))
+    else => panic("an expression has at most 2 operands")
+  })
+}

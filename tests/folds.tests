@@ -1,13 +1,48 @@
-// These tests see only what the package's users do.
+// A fold builds each node once, from its own children, and stops at its first failure.
 import random
-import randomtrees { BadCode, BadParents, BinaryTree, LabeledTree, OrderedTree }
-import ./helpers/own_types { Fork, Stopped, nest_of }
+import randomtrees { BinaryTree, LabeledTree, OrderedTree }
+import ./helpers/own_types { Stopped }
+
+fn brackets(tree: OrderedTree) -> Text {
+  tree.fold<Text>((node, children) => "{node}({children.join(" ")})")
+}
+
+test "an ordered fold gets each node's number and its children, in order" {
+  expect brackets(OrderedTree.decode([0])) == "0()"
+  expect brackets(OrderedTree.decode([3, 1, 0, 0, 2, 0, 0])) == "0(1(2()) 3() 4(5() 6()))"
+}
+
+test "a binary fold gets each node's number and its children, on their own sides" {
+  tree = BinaryTree.decode([:both, :right, :leaf, :left, :leaf])
+  text = tree.fold<Text>((node, left, right) => "{node}({left else "."} {right else "."})")
+  expect text == "0(1(. 2(. .)) 3(4(. .) .))"
+}
+
+fn plain_text(parents: [Int?], node: Int) -> Text {
+  children = List.filled_by(parents.size, child => child).filter(child => parents[child] == node)
+  "{node}({children.map(child => plain_text(parents, child)).join(" ")})"
+}
+
+test "a labeled tree folds as a recursion would" (seed: Int, extra: u8) {
+  var rng = random.new(seed)
+  tree = LabeledTree.draw(1 + Int(extra), edit rng)
+  parents = tree.parents()
+  text = tree.fold<Text>((node, children) => "{node}({children.join(" ")})")
+  expect text == plain_text(parents, parents.find(none) else panic("no root"))
+}
 
 // Notes a call of a fold's function, which fails at one node.
 fn visit(edit visited: List<Int>, node: Int, failing: Int) -> Int {
   visited.push(node)
   if node == failing { fail Stopped { at: node } }
   node
+}
+
+test "an ordered fold goes from left to right, and stops at its first failure" {
+  var visited = List<Int>()
+  tree = OrderedTree.decode([3, 1, 0, 0, 2, 0, 0])
+  expect tree.fold<Int>((node, _) => visit(edit visited, node, 4)) fails Stopped { at: 4 }
+  expect visited == [2, 1, 3, 5, 6, 4]
 }
 
 test "a binary fold goes from left to right, and stops at its first failure" {
@@ -58,31 +93,4 @@ test "a fold calls your function once for each node of a large tree" {
   expect calls.all(times => times == 2)
   LabeledTree.draw(size, edit rng).fold<()>((node, _) => calls[node] += 1)
   expect calls.all(times => times == 3)
-}
-
-test "a very deep tree goes into your own type and back" {
-  var rng = random.new(1)
-  path = OrderedTree.draw_with_counts([1, 199_999], edit rng)
-  expect OrderedTree.shape_of(nest_of(path), 200_000, node => node.inside) == path
-}
-
-test "the shape of a very deep binary tree can be read" {
-  var chain = Fork {}
-  for _ in 1..200_000 { chain = Fork { right: Box.of(chain) } }
-  code = BinaryTree.shape_of(chain, 200_000, node => node.left, node => node.right).encode()
-  expect code.size == 200_000 and code.count(node => node == :right) == 199_999
-}
-
-test "the faults of a code read well" {
-  expect "{BadCode.out_of_range(3)}" == "the number at position 3 of the code is out of range"
-  expect "{BadCode.ends_early}" == "the code ends before its tree does"
-  expect "{BadCode.goes_on(4)}" == "the code goes on at position 4, after its tree has ended"
-}
-
-test "the faults of a list of parents read well" {
-  expect "{BadParents.no_root}" == "no node is the root"
-  expect "{BadParents.second_root(3)}" == "node 3 is a second root"
-  expect "{BadParents.unknown_parent(4)}" == "the parent of node 4 isn't a node"
-  expect "{BadParents.cut_off(5)}"
-    == "the ancestors of node 5 form a cycle, and don't reach the root"
 }

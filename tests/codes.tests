@@ -1,8 +1,46 @@
-import random
-import /tests/helpers/small_trees { all_parent_lists, all_trees, is_a_tree, reaches_a_root }
+// A tree comes back from its code or its parents, and a list that isn't a tree's is refused.
+import randomtrees { BinaryTree, LabeledTree, OrderedTree }
+import ./helpers/small_trees {
+  Rose, all_parent_lists, all_trees, is_a_tree, reaches_a_root, rose_code,
+}
+
+test "your own ordered tree comes back from its code" (rose: Rose) {
+  code = OrderedTree.shape_of(rose, Int.max_value(), node => node.children).encode()
+  expect code == rose_code(rose)
+  expect OrderedTree.decode(code).fold<Rose>((_, take children) => Rose { children }) == rose
+}
+
+test "a list that isn't an ordered tree's code is refused" {
+  expect OrderedTree.decode([]) fails :ends_early
+  expect OrderedTree.decode([2, 0]) fails :ends_early
+  expect OrderedTree.decode([2, Int.max_value(), 0]) fails :ends_early
+  expect OrderedTree.decode([1, 0, 0]) fails :goes_on(2)
+  expect OrderedTree.decode([0, 2, 0]) fails :goes_on(1)
+  expect OrderedTree.decode([2, -1, 1]) fails :out_of_range(1)
+}
+
+// Unlike a `Fork`, this can be compared.
+data Node { left: Box<Node>?, right: Box<Node>? }
+
+fn round_trip(root: Node) -> Node {
+  code = BinaryTree.shape_of(root, Int.max_value(), node => node.left, node => node.right).encode()
+  BinaryTree.decode(code).fold<Node>((_, take left, take right) => Node {
+    left: if take left is some(child) { Box.of(child) } else { none },
+    right: if take right is some(child) { Box.of(child) } else { none },
+  })
+}
+
+test "your own binary tree comes back from its code" (root: Node) {
+  expect round_trip(root) == root
+}
+
+test "a list that isn't a binary tree's code is refused" {
+  expect BinaryTree.decode([:both, :leaf]) fails :ends_early
+  expect BinaryTree.decode([:right, :leaf, :leaf]) fails :goes_on(2)
+}
 
 // This is Prüfer's rule as a textbook gives it, which searches afresh for each leaf.
-fn plain_code(parents: [Int?]) -> List<Int> {
+fn textbook_code(parents: [Int?]) -> List<Int> {
   var left = List.filled_by(parents.size, node => node), code = List<Int>()
   while left.size > 1 {
     at = left.find_where(node => not left.any(other => parents[other] == node))
@@ -23,7 +61,7 @@ test "a known sequence gives its tree" {
 test "every small tree has the textbook's code, and comes back from it" {
   for parents in all_trees(each(1..=5)) {
     tree = LabeledTree.from_parents(parents)
-    expect tree.parents() == parents and tree.encode() == plain_code(parents)
+    expect tree.parents() == parents and tree.encode() == textbook_code(parents)
     expect LabeledTree.decode(tree.encode()) == tree
   }
 }
@@ -31,7 +69,7 @@ test "every small tree has the textbook's code, and comes back from it" {
 test "any code comes back from its tree" (numbers: List<u8>) {
   code = numbers.map(number => Int(number) % (numbers.size + 1))
   tree = LabeledTree.decode(code)
-  expect is_a_tree(tree.parents()) and plain_code(tree.parents()) == code
+  expect is_a_tree(tree.parents()) and textbook_code(tree.parents()) == code
   expect tree.encode() == code and LabeledTree.from_parents(tree.parents()) == tree
 }
 
@@ -55,16 +93,3 @@ test "a number that isn't a node is refused" {
 }
 
 expect LabeledTree.from_parents([3, 2, 0, none]).edges() == [(3, 0), (2, 1), (0, 2)]
-
-fn plain_text(parents: [Int?], node: Int) -> Text {
-  children = List.filled_by(parents.size, child => child).filter(child => parents[child] == node)
-  "{node}({children.map(child => plain_text(parents, child)).join(" ")})"
-}
-
-test "a labeled tree folds as a recursion would" (seed: Int, extra: u8) {
-  var rng = random.new(seed)
-  tree = LabeledTree.draw(1 + Int(extra), edit rng)
-  parents = tree.parents()
-  text = tree.fold<Text>((node, children) => "{node}({children.join(" ")})")
-  expect text == plain_text(parents, parents.find(none) else panic("no root"))
-}

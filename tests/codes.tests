@@ -92,4 +92,11 @@ test "a number that isn't a node is refused" {
   expect LabeledTree.from_parents([-1, none]) fails :unknown_parent(0)
 }
 
+test "a list of parents with two faults is refused for the one that's found first" {
+  expect LabeledTree.from_parents([none, 5, none]) fails :unknown_parent(1)
+  expect LabeledTree.from_parents([none, none, 5]) fails :second_root(1)
+  expect LabeledTree.from_parents([5]) fails :no_root
+  expect LabeledTree.from_parents([none, 2, 1, 9]) fails :unknown_parent(3)
+}
+
 expect LabeledTree.from_parents([3, 2, 0, none]).edges() == [(3, 0), (2, 1), (0, 2)]

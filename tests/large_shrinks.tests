@@ -80,3 +80,10 @@ test "each of many nodes that are needed costs few calls" {
   shrunk = star.shrink(3000, (_, origins) => origins.count(node => node % 100 == 7) == 100)
   expect shrunk.is_finished and shrunk.tree.size() == 101
 }
+
+test "if a bug needs a large tree, a few hundred calls get close to it" {
+  set_time_limit(120s)
+  var rng = random.new(1)
+  shrunk = LabeledTree.draw(100_000, edit rng).shrink(300, (tree, _) => tree.size() >= 32_768)
+  expect shrunk.tree.size() == 32_771 and shrunk.calls == 300 and not shrunk.is_finished
+}

@@ -113,6 +113,33 @@ test "a node can say that it has any number of children" {
   expect star(least, most) fails :negative_children(count) and count == least
 }
 
+test "a node's children are asked for from the last to the first" {
+  var asked = List<Int>()
+  shape = OrderedTree.shape_by_position(
+    0,
+    4,
+    node => if node == 0 { 3 } else { 0 },
+    (_, at) => {
+      asked.push(at)
+      1
+    },
+  )
+
+  expect shape.encode() == [3, 0, 0, 0] and asked == [2, 1, 0]
+}
+
+// Reads a root whose two children say that they have these numbers of children.
+fn fork_saying(first: Int, second: Int, limit: Int) -> OrderedTree {
+  counts = [2, first, second]
+  children = [1, 2]
+  OrderedTree.shape_by_position(0, limit, node => counts[node], (_, at) => children[at])
+}
+
+test "of a negative number and too many nodes, the fault that's met first is reported" {
+  expect fork_saying(-1, 5, limit: 3) fails :negative_children(-1)
+  expect fork_saying(5, -1, limit: 3) fails :over_limit(3)
+}
+
 // Adds a node's subtree to `code` by plain recursion, but gives up once that has more than `limit`.
 fn add_plain_code(children: [List<Int>], node: Int, limit: Int, edit code: List<Int>) {
   if code.size > limit { return }

@@ -29,6 +29,17 @@ test "a check never sees a number of children that isn't allowed" {
   expect shrunk.is_finished and shrunk.tree.encode() == [2, 0, 0] and shrunk.origins == [1, 2, 3]
 }
 
+test "two children go at once if one alone may not" {
+  star = OrderedTree.decode([4, 0, 0, 0, 0])
+  shrunk = star.shrink(1000, allowed: [0, 2, 4], check: (tree, origins) => {
+    expect not tree.encode().has(1) and not tree.encode().has(3)
+    needs(origins, [3, 4])
+  })
+
+  expect shrunk.is_finished and shrunk.calls == 6
+  expect shrunk.tree.encode() == [2, 0, 0] and shrunk.origins == [0, 3, 4]
+}
+
 // Counts a call of a check.
 fn counted(edit calls: Int, answer: Bool) -> Bool {
   calls += 1

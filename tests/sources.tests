@@ -39,3 +39,10 @@ test "a source that runs out still gives the right size and counts" (bytes: List
   expect counts_of(OrderedTree.draw_with_leaves(20, 7, edit source).encode())[0] == 7
   expect BinaryTree.draw_with_leaves(20, 7, edit source).encode().count(node => node == :leaf) == 7
 }
+
+test "a source that always answers 0 always gives the same trees" {
+  var source = Fuzzed { bytes: [] }
+  expect OrderedTree.draw(6, edit source).encode() == [1, 4, 0, 0, 0, 0]
+  expect BinaryTree.draw(6, edit source).encode() == [:right, :both, :both, :leaf, :leaf, :leaf]
+  expect LabeledTree.draw(6, edit source).parents() == [none, 0, 0, 0, 0, 0]
+}

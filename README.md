@@ -292,3 +292,16 @@ tree then has the right size and counts, but isn't fair.
 The tests also check the proofs' definitions from outside. They give each draw every possible series
 of answers, for trees of up to 4 to 7 nodes, depending on the draw. They compare the folds and codes
 with plain recursive versions and with examples.
+
+## Finding your way in the code
+
+randomtrees.stet lists what callers can use, and proved.stet states the main theorems. A module whose
+name ends in `_laws` has only definitions and proofs, and none of it runs.
+
+| Folder | What it holds |
+|-|-|
+| src/ordered, src/binary, src/labeled | Each has one kind of tree, with its methods and its laws. |
+| src/drawing | The draws share these checks of a request, sources, shuffles and rotation. |
+| src/walking | These are the preorder code, and what the folds and the readers of shapes share. |
+| src/shrinking | This is the one search that shrinks all three kinds. |
+| tests | Each file tests one rule as a caller sees it. |

@@ -9,16 +9,18 @@
 // them, which isn't 0. A fair source gives each series equally often, and so each tree too.
 
 import random
-import ./src/binary { BinaryTree }
-import ./src/binary_laws
-import ./src/counts { counts_decide_items, counts_of_a_tree_are_accepted, has_counts, Refusal }
-import ./src/labeled { LabeledTree }
-import ./src/labeled_laws
-import ./src/ordered { OrderedTree }
-import ./src/ordered_laws
-import ./src/series { each_series_counts_once, same_bounds, ways }
-import ./src/shuffle_laws { shuffle_bounds }
-import ./src/source { Logged, Source, answers_between, was_asked }
+import ./src/binary/binary { BinaryTree }
+import ./src/binary/binary_laws
+import ./src/drawing/counts {
+  counts_decide_items, counts_of_a_tree_are_accepted, has_counts, Refusal,
+}
+import ./src/drawing/series { each_series_counts_once, same_bounds, ways }
+import ./src/drawing/shuffle_laws { shuffle_bounds }
+import ./src/drawing/source { Logged, Source, answers_between, was_asked }
+import ./src/labeled/labeled { LabeledTree }
+import ./src/labeled/labeled_laws
+import ./src/ordered/ordered { OrderedTree }
+import ./src/ordered/ordered_laws
 
 pub fn ordered_by_size<S: Source>(size: Int, edit logged: Logged<S>) -> OrderedTree fails Refusal {
   spec before = (old logged).proof_log()

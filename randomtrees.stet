@@ -2,14 +2,14 @@
 
 pub module
 
-import ./src/binary
-import ./src/counts
-import ./src/labeled
-import ./src/ordered
-import ./src/preorder
-import ./src/shapes
-import ./src/shrinking
-import ./src/source
+import ./src/binary/binary
+import ./src/drawing/counts
+import ./src/drawing/source
+import ./src/labeled/labeled
+import ./src/ordered/ordered
+import ./src/shrinking/shrinking
+import ./src/walking/preorder
+import ./src/walking/shapes
 
 // A tree in which a node has any number of children, and their order matters.
 pub type OrderedTree = ordered.OrderedTree

@@ -3,7 +3,7 @@
 // Exactly one of the n ways to rotate such a list is a tree's code, which is known as the cycle
 // lemma. So each tree comes from exactly n lists, and a fair list gives a fair tree.
 
-import ./preorder { is_tree_code }
+import ../walking/preorder { is_tree_code }
 import ./series { all_series, groups_add_up, ways }
 
 // Returns the position that has to come first for `word` to be a tree's code.

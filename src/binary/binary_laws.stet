@@ -1,16 +1,18 @@
 // Says which binary tree a draw makes from its source's answers, and proves that it's fair.
 
-import ./binary { Branches, children_in }
-import ./counts { counts_decide_items, expanded, has_counts, max_nodes }
-import ./ordered_laws
-import ./preorder { is_tree_code }
-import ./rotation { is_balanced, root_in, root_is_found, rotated, rotations_add_up, with_root_at }
-import ./series {
+import ../drawing/counts { counts_decide_items, expanded, has_counts, max_nodes }
+import ../drawing/rotation {
+  is_balanced, root_in, root_is_found, rotated, rotations_add_up, with_root_at,
+}
+import ../drawing/series {
   all_series, each_series_counts_once, is_series, later_answers_multiply, same_bounds, ways,
 }
-import ./shuffle_laws {
+import ../drawing/shuffle_laws {
   flags_are_equally_likely, shuffle_bounds, shuffled, sorted_flags, symmetries,
 }
+import ../ordered/ordered_laws
+import ../walking/preorder { is_tree_code }
+import ./binary { Branches, children_in }
 
 pub spec fn code_by_size(size: Int, answers: [Int]) -> [Branches] {
   word = paired(shuffled(sorted_flags(2 * size, size - 1), answers))

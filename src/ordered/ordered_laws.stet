@@ -1,13 +1,15 @@
 // Says which ordered tree a draw makes from its source's answers, and proves that it's fair.
 
-import ./counts { counts_decide_items, expanded, has_counts, max_nodes }
-import ./preorder { is_tree_code }
-import ./rotation { is_balanced, root_in, root_is_found, rotated, rotations_add_up, with_root_at }
-import ./series { all_series, later_answers_multiply, ways }
-import ./shuffle_laws {
+import ../drawing/counts { counts_decide_items, expanded, has_counts, max_nodes }
+import ../drawing/rotation {
+  is_balanced, root_in, root_is_found, rotated, rotations_add_up, with_root_at,
+}
+import ../drawing/series { all_series, later_answers_multiply, ways }
+import ../drawing/shuffle_laws {
   flags_are_equally_likely, orders_are_equally_likely, shuffle_bounds, shuffled, sorted_flags,
   sorted_flags_are_set, symmetries,
 }
+import ../walking/preorder { is_tree_code }
 
 pub spec fn tree_code_from(word: [Int]) -> [Int] { rotated(word, root_in(word)) }
 

@@ -1,11 +1,18 @@
 // Ordered trees, in which a node has any number of children and their order matters.
 
-import ./building { build_node, was_built }
-import ./counts {
+import ../drawing/counts {
   Refusal, check_leaves, check_size, describe_a_tree, has_counts, is_fault_of_counts,
   is_fault_of_leaves, is_fault_of_size, list_nodes,
 }
-import ./cuts { Traced }
+import ../drawing/rotation { is_balanced, root_position }
+import ../drawing/shuffle_laws { shuffle_bounds }
+import ../drawing/source { Source, answers_between, shuffle, shuffled_flags, was_asked }
+import ../shrinking/cuts { Traced }
+import ../shrinking/shrinking { BadShrink, Shrunk }
+import ../walking/building { build_node, was_built }
+import ../walking/postorder { Postorder }
+import ../walking/preorder { BadCode, is_fault_of_code, is_tree_code }
+import ../walking/shapes { BadShape, check_room }
 import ./ordered_laws {
   bounds_by_leaves, code_by_counts, code_by_leaves, code_by_size, most_leaves, one_more_flag,
   shared_out, shares_from, tree_code_from, with_children,
@@ -14,13 +21,6 @@ import ./ordered_shape_laws {
   count_is_here_or_below, found_nodes_are_there, has_count, has_shape, is_on_course, is_over_limit,
   listed, visit_keeps_course,
 }
-import ./postorder { Postorder }
-import ./preorder { BadCode, is_fault_of_code, is_tree_code }
-import ./rotation { is_balanced, root_position }
-import ./shapes { BadShape, check_room }
-import ./shrinking { BadShrink, Shrunk }
-import ./shuffle_laws { shuffle_bounds }
-import ./source { Source, answers_between, shuffle, shuffled_flags, was_asked }
 
 // The nodes are numbered from 0 in preorder, so the root is 0.
 pub type OrderedTree { code: List<Int> }

@@ -1,9 +1,9 @@
 // Says which labeled tree a draw by counts makes from its source's answers, and proves that it's
 // fair. A draw by size needs no such laws, since its answers are the tree's code.
 
-import ./counts { expanded, expanded_has_counts }
-import ./series { all_series, later_answers_multiply, ways }
-import ./shuffle_laws { orders_are_equally_likely, shuffle_bounds, shuffled, symmetries }
+import ../drawing/counts { expanded, expanded_has_counts }
+import ../drawing/series { all_series, later_answers_multiply, ways }
+import ../drawing/shuffle_laws { orders_are_equally_likely, shuffle_bounds, shuffled, symmetries }
 
 // The first answers deal the counts out to the nodes, and the rest put the code in order.
 pub spec fn bounds_by_counts(counts: [Int]) -> [Int] {

@@ -1,6 +1,6 @@
 // What it means for an ordered tree of the user's own to have a shape, and why a walk finds it.
 
-import ./preorder { after_subtrees, is_tree_code }
+import ../walking/preorder { after_subtrees, is_tree_code }
 
 // `value` has as many children as `node` does, and each has the shape of the one in its place.
 pub spec fn has_shape<T>(value: T, children_of: fn(T) -> [T], code: [Int], node: Int) -> Bool {

@@ -1,10 +1,10 @@
 // A tree that's being shrunk, and the ways to cut it down. All three kinds are shrunk in this form.
 
+import ../walking/preorder { after_subtrees, is_tree_code }
 import ./cut_laws {
   can_cut, children_are_inside, code_after, cut_repeats_nothing, end_of, kept, lift_leaves_a_tree,
   removal_leaves_a_tree,
 }
-import ./preorder { after_subtrees, is_tree_code }
 
 // The nodes are numbered in preorder, so a node's subtree is the range from it to its end.
 pub type Traced {

@@ -1,24 +1,24 @@
 // Labeled trees, whose n nodes are numbered from 0 to n - 1. Any node may be the root, and a node's
 // children have no order.
 
-import ./building { build_node, was_built }
-import ./counts {
+import ../drawing/counts {
   Refusal, check_size, counts_add_up, describe_a_tree, expanded, has_counts, is_fault_of_counts,
   is_fault_of_size, list_nodes,
 }
-import ./cuts { Traced }
+import ../drawing/series { same_bounds }
+import ../drawing/shuffle_laws { shuffle_bounds }
+import ../drawing/source { Source, answers_between, asked_in_turn, choose, shuffle, was_asked }
+import ../shrinking/cuts { Traced }
+import ../shrinking/shrinking { BadShrink, Shrunk }
+import ../walking/building { build_node, was_built }
+import ../walking/preorder { BadCode }
 import ./labeled_laws { bounds_by_counts, code_by_counts, names_parents }
 import ./parent_laws { children_from, children_of, form_a_tree, is_fault_of_parents }
-import ./preorder { BadCode }
 import ./pruner { Pruner, removed, some_node_is_a_leaf }
 import ./pruning_laws {
   ends_at_root, has_no_repeats, is_leaf, is_unnamed, lists_parents, takes_smallest_leaves,
   takes_smallest_unnamed,
 }
-import ./series { same_bounds }
-import ./shrinking { BadShrink, Shrunk }
-import ./shuffle_laws { shuffle_bounds }
-import ./source { Source, answers_between, asked_in_turn, choose, shuffle, was_asked }
 
 pub type LabeledTree {
   parent_of: List<Int?>,

@@ -1,7 +1,7 @@
 // Says what a cut does to a tree's code, and proves that what's left is a tree.
 
+import ../walking/preorder { after_subtrees, child_is_a_node, is_tree_code, subtrees_follow_on }
 import ./cuts { Cut }
-import ./preorder { after_subtrees, child_is_a_node, is_tree_code, subtrees_follow_on }
 
 // Returns the position after the subtree of `node`.
 pub spec fn end_of(code: [Int], node: Int) -> Int { after_subtrees(code, node, 1) }

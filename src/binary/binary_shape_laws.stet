@@ -1,7 +1,7 @@
 // What it means for a binary tree of the user's own to have a shape, and why a walk finds it.
 
+import ../walking/preorder { after_subtrees, is_tree_code }
 import ./binary { Branches, children_in, right_child }
-import ./preorder { after_subtrees, is_tree_code }
 
 // `value` has children on the sides that `node` does, and each has the shape of the one there.
 pub spec fn has_shape<T>(

@@ -1,5 +1,21 @@
 // Binary trees, in which a node may have a left child, a right child, both or neither.
 
+import ../drawing/counts {
+  Refusal, check_leaves, check_size, describe_a_tree, has_counts, is_fault_of_counts,
+  is_fault_of_leaves, is_fault_of_size,
+}
+import ../drawing/rotation { root_position }
+import ../drawing/series { same_bounds }
+import ../drawing/shuffle_laws { shuffle_bounds }
+import ../drawing/source {
+  Source, answers_between, asked_in_turn, choose, shuffled_flags, was_asked,
+}
+import ../ordered/ordered { OrderedTree }
+import ../shrinking/cuts { Traced }
+import ../shrinking/shrinking { BadShrink, Shrunk }
+import ../walking/postorder { Postorder }
+import ../walking/preorder { BadCode, after_subtrees, is_fault_of_code, is_tree_code }
+import ../walking/shapes { BadShape, check_room }
 import ./binary_laws {
   bounds_by_counts, bounds_by_leaves, code_by_counts, code_by_leaves, code_by_size, most_leaves,
   paired, with_sides,
@@ -7,20 +23,6 @@ import ./binary_laws {
 import ./binary_shape_laws {
   found_nodes_are_there, has_shape, is_on_course, is_over_limit, visit_keeps_course,
 }
-import ./counts {
-  Refusal, check_leaves, check_size, describe_a_tree, has_counts, is_fault_of_counts,
-  is_fault_of_leaves, is_fault_of_size,
-}
-import ./cuts { Traced }
-import ./ordered { OrderedTree }
-import ./postorder { Postorder }
-import ./preorder { BadCode, after_subtrees, is_fault_of_code, is_tree_code }
-import ./rotation { root_position }
-import ./series { same_bounds }
-import ./shapes { BadShape, check_room }
-import ./shrinking { BadShrink, Shrunk }
-import ./shuffle_laws { shuffle_bounds }
-import ./source { Source, answers_between, asked_in_turn, choose, shuffled_flags, was_asked }
 
 // Which children a node has.
 pub table Branches | children: Int | has_left: Bool | has_right: Bool {

@@ -18,9 +18,9 @@ import ./ordered_laws {
   shared_out, shares_from, tree_code_from, with_children,
 }
 import ./ordered_shape_laws {
-  count_is_here_or_below, found_nodes_are_there, has_count, has_shape, is_on_course, is_over_limit,
-  listed, visit_keeps_course,
+  found_nodes_are_there, has_shape, is_on_course, is_over_limit, is_stacked, visit_keeps_course,
 }
+import ./position_laws { has_count, listed }
 
 // The nodes are numbered from 0 in preorder, so the root is 0.
 pub type OrderedTree { code: List<Int> }
@@ -251,11 +251,7 @@ pub fn OrderedTree.shape_of<T>(root: T, limit: Int, children_of: fn(T) -> [T]) -
     proof found_nodes_are_there(root, children_of, code, others + [parent])
     check_room(limit, code.size + 1 + unvisited.size, children.size)
     for at, child in reverse children {
-      invariant unvisited.size == others.size + children.size - at
-      invariant every place in 0..others.size { identical(unvisited[place], others[place]) }
-      invariant every later in at..children.size {
-        identical(unvisited[others.size + children.size - 1 - later], children[later])
-      }
+      invariant is_stacked(unvisited, others, children, at)
 
       unvisited.push(child)
     }
@@ -276,25 +272,25 @@ pub fn OrderedTree.shape_by_position<T>(
   child_at: fn(T, Int) -> read T,
 ) -> OrderedTree fails BadShape {
   claim if succeeds {
-    has_shape(root, node => listed(node, count_of, child_at), result.encode(), 0)
+    position_laws.has_shape(root, count_of, child_at, result.encode())
       and result.size() <= limit
       and every count: Int {
-        if count < 0 {
-          not has_count(root, node => listed(node, count_of, child_at), count_of, count)
-        }
+        if count < 0 { not has_count(root, count_of, child_at, count) }
       }
   }
 
   claim if fails fault {
     match fault {
       :over_limit(given) =>
-        given == limit and is_over_limit(root, node => listed(node, count_of, child_at), limit)
-      :negative_children(count) => limit >= 1
-        and count < 0
-        and has_count(root, node => listed(node, count_of, child_at), count_of, count)
+        given == limit and position_laws.is_over_limit(root, count_of, child_at, limit)
+      :negative_children(count) =>
+        limit >= 1 and count < 0 and has_count(root, count_of, child_at, count)
     }
   }
 
+  // This is the walk of `shape_of`, but neither can call the other. Through this one, `shape_of`
+  // would ask for a node's list again for each child. Through that one, this would have to fetch
+  // all of a node's children into a list, before it knew that they fit the limit.
   check_room(limit, 0, 1)
   var code = List<Int>(), unvisited = List<read T>()
   unvisited.push(root)
@@ -302,48 +298,24 @@ pub fn OrderedTree.shape_by_position<T>(
     decreases limit - code.size
     invariant code.size + unvisited.size <= limit
     invariant unvisited.size == 1 + code.sum() - code.size
-    invariant is_on_course(root, node => listed(node, count_of, child_at), code, unvisited)
-    invariant every negative: Int {
-      if negative < 0 {
-        has_count(root, node => listed(node, count_of, child_at), count_of, negative)
-          == any value in unvisited {
-            has_count(value, node => listed(node, count_of, child_at), count_of, negative)
-          }
-      }
-    }
+    invariant position_laws.is_on_course(root, count_of, child_at, code, unvisited)
 
     spec others = unvisited
-    count = count_of(parent)
-    prove every number: Int {
-      has_count(parent, node => listed(node, count_of, child_at), count_of, number)
-        == (count == number or any child in listed(parent, count_of, child_at) {
-          has_count(child, node => listed(node, count_of, child_at), count_of, number)
-        })
-    } by {
-      count_is_here_or_below(parent, node => listed(node, count_of, child_at), count_of, number)
-    }
+    proof position_laws.found_nodes_are_there(root, count_of, child_at, code, others + [parent])
 
+    count = count_of(parent)
     if count < 0 { fail :negative_children(count) }
-    proof found_nodes_are_there(
-      root,
-      node => listed(node, count_of, child_at),
-      code,
-      others + [parent],
-    )
     check_room(limit, code.size + 1 + unvisited.size, count)
     for at in reverse 0..count {
-      invariant unvisited.size == others.size + count - at
-      invariant every place in 0..others.size { identical(unvisited[place], others[place]) }
-      invariant every later in at..count {
-        identical(unvisited[others.size + count - 1 - later], child_at(parent, later))
-      }
+      invariant is_stacked(unvisited, others, listed(parent, count_of, child_at), at)
 
       unvisited.push(child_at(parent, at))
     }
 
-    proof visit_keeps_course(
+    proof position_laws.visit_keeps_course(
       root,
-      node => listed(node, count_of, child_at),
+      count_of,
+      child_at,
       code,
       others + [parent],
       unvisited,

@@ -13,12 +13,6 @@ pub spec fn has_shape<T>(value: T, children_of: fn(T) -> [T], code: [Int], node:
     }
 }
 
-// Returns the children of a node that gives them by position. If it says that it has a negative
-// number of them, there are none.
-pub spec fn listed<T>(value: T, count_of: fn(T) -> Int, child_at: fn(T, Int) -> read T) -> [T] {
-  range_list(0, count_of(value)).map(at => child_at(value, at))
-}
-
 // From the top down, the values of `stack` have the shapes of the subtrees from `start` on.
 spec fn have_shapes<T>(
   stack: [read T],
@@ -44,6 +38,16 @@ pub spec fn is_on_course<T>(
   }
 }
 
+// `stack` has `others`, and above them the children from `first` on, with that one on top.
+pub spec fn is_stacked<T>(stack: [read T], others: [read T], children: [T], first: Int) -> Bool {
+  0 <= first <= children.size
+    and stack.size == others.size + children.size - first
+    and (every place in 0..others.size { identical(stack[place], others[place]) })
+    and every at in first..children.size {
+      identical(stack[others.size + children.size - 1 - at], children[at])
+    }
+}
+
 // A visit takes the top node off the stack, and puts its children there with the first on top.
 pub proof fn visit_keeps_course<T>(
   root: T,
@@ -58,92 +62,9 @@ pub proof fn visit_keeps_course<T>(
   spec children = children_of(node)
 
   require is_on_course(root, children_of, code, before)
-  require after.size == before.size - 1 + children.size
-  require every place in 0..before.size - 1 { identical(after[place], before[place]) }
-  require every at, child in children { identical(after[after.size - 1 - at], child) }
+  require is_stacked(after, before[..before.size - 1], children, 0)
 
   claim is_on_course(root, children_of, code + [children.size], after)
-}
-
-// Its Int has no limit, so `any depth: Depth` reaches every node.
-pub spec data Depth { levels: Int }
-
-// `value`, or some node below it, says that it has `count` children.
-pub spec fn has_count<T>(
-  value: T,
-  children_of: fn(T) -> [T],
-  count_of: fn(T) -> Int,
-  count: Int,
-) -> Bool {
-  any depth: Depth {
-    has_count_at(value, children_of, count_of, count, depth.levels)
-  }
-}
-
-spec fn has_count_at<T>(
-  value: T,
-  children_of: fn(T) -> [T],
-  count_of: fn(T) -> Int,
-  count: Int,
-  levels: Int,
-) -> Bool {
-  decreases max(levels, 0)
-
-  if levels <= 0 { return count_of(value) == count }
-  any child in children_of(value) {
-    has_count_at(child, children_of, count_of, count, levels - 1)
-  }
-}
-
-pub proof fn count_is_here_or_below<T>(
-  value: T,
-  children_of: fn(T) -> [T],
-  count_of: fn(T) -> Int,
-  count: Int,
-) {
-  claim has_count(value, children_of, count_of, count)
-    == (count_of(value) == count
-      or any child in children_of(value) { has_count(child, children_of, count_of, count) })
-
-  if count_of(value) == count {
-    found_at(value, children_of, count_of, count, Depth { levels: 0 })
-  }
-
-  prove every child in children_of(value) {
-    every depth: Depth {
-      if has_count_at(child, children_of, count_of, count, depth.levels) {
-        has_count(value, children_of, count_of, count)
-      }
-    }
-  } by {
-    found_at(value, children_of, count_of, count, Depth { levels: max(depth.levels, 0) + 1 })
-  }
-
-  prove every depth: Depth {
-    if depth.levels > 0 and has_count_at(value, children_of, count_of, count, depth.levels) {
-      any child in children_of(value) { has_count(child, children_of, count_of, count) }
-    }
-  } by {
-    prove every child in children_of(value) {
-      if has_count_at(child, children_of, count_of, count, depth.levels - 1) {
-        has_count(child, children_of, count_of, count)
-      }
-    } by {
-      found_at(child, children_of, count_of, count, Depth { levels: depth.levels - 1 })
-    }
-  }
-}
-
-proof fn found_at<T>(
-  value: T,
-  children_of: fn(T) -> [T],
-  count_of: fn(T) -> Int,
-  count: Int,
-  depth: Depth,
-) {
-  require has_count_at(value, children_of, count_of, count, depth.levels)
-
-  claim has_count(value, children_of, count_of, count)
 }
 
 // The root has no shape that's a tree of at most `limit` nodes. So it's larger, or has no end.

@@ -5,7 +5,7 @@ import ../drawing/rotation {
   is_balanced, root_in, root_is_found, rotated, rotations_add_up, with_root_at,
 }
 import ../drawing/series {
-  all_series, each_series_counts_once, is_series, later_answers_multiply, same_bounds, ways,
+  all_series, each_series_counts_once, later_answers_multiply, same_bounds, ways,
 }
 import ../drawing/shuffle_laws {
   flags_are_equally_likely, shuffle_bounds, shuffled, sorted_flags, symmetries,

@@ -1,6 +1,6 @@
 // Says which order a shuffle makes from its source's answers, and proves that it's fair.
 
-import ./series { all_series, is_series, last_answer_multiplies, ways }
+import ./series { all_series, last_answer_multiplies, ways }
 
 // A shuffle of n items asks for a number below n, then one below n - 1, and so on down to 2.
 pub spec fn shuffle_bounds(size: Int) -> [Int] {

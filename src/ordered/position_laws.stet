@@ -57,6 +57,9 @@ pub proof fn found_nodes_are_there<T>(
   spec parent = unvisited[unvisited.size - 1]
   spec count = count_of(parent)
 
+  // A proof's numbers have no limit, but the `every` of `is_on_course` only covers those of code.
+  require count >= Int.min_value()
+
   claim if count < 0 {
     has_count(root, count_of, child_at, count)
   } else {

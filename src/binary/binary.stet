@@ -14,7 +14,9 @@ import ../ordered/ordered { OrderedTree }
 import ../shrinking/cuts { Traced }
 import ../shrinking/shrinking { BadShrink, Shrunk }
 import ../walking/postorder { Postorder }
-import ../walking/preorder { BadCode, after_subtrees, is_fault_of_code, is_tree_code }
+import ../walking/preorder {
+  BadCode, after_subtrees, is_fault_of_code, is_tree_code, open_places_at,
+}
 import ../walking/shapes { BadShape, check_room }
 import ./binary_laws {
   bounds_by_counts, bounds_by_leaves, code_by_counts, code_by_leaves, code_by_size, most_leaves,
@@ -260,8 +262,8 @@ pub fn BinaryTree.shape_of<T>(
   while unvisited.pop() is some(node) {
     decreases limit - code.size
     invariant code.size + unvisited.size <= limit
-    invariant unvisited.size == 1 + children_in(code).sum() - code.size
-    invariant every earlier in 0..code.size { children_in(code)[..earlier].sum() >= earlier }
+    invariant unvisited.size == open_places_at(children_in(code), code.size)
+    invariant every earlier in 0..code.size { open_places_at(children_in(code), earlier) >= 1 }
     invariant is_on_course(root, left_of, right_of, code, unvisited)
 
     spec before = unvisited + [node]

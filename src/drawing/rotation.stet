@@ -3,7 +3,7 @@
 // Exactly one of the n ways to rotate such a list is a tree's code, which is known as the cycle
 // lemma. So each tree comes from exactly n lists, and a fair list gives a fair tree.
 
-import ../walking/preorder { is_tree_code }
+import ../walking/preorder { is_tree_code, open_places_at }
 import ./series { all_series, groups_add_up, ways }
 
 // Returns the position that has to come first for `word` to be a tree's code.
@@ -14,15 +14,16 @@ pub fn root_position(word: [Int]) -> Int {
   claim every start in 0..word.size { is_tree_code(rotated(word, start)) == (start == result) }
   claim result == root_in(word)
 
-  var root = 0, lowest = 0, height = 0
+  // The root is the first node that has the fewest open places before it, which may be below 0.
+  var root = 0, lowest = 1, open_places = 1
   for at, children in word {
-    invariant height == height_at(word, at) and lowest == height_at(word, root)
+    invariant open_places == open_places_at(word, at) and lowest == open_places_at(word, root)
     invariant 0 <= root <= at and root < word.size
-    invariant every earlier in 0..at { height_at(word, earlier) >= lowest }
-    invariant every earlier in 0..root { height_at(word, earlier) > lowest }
+    invariant every earlier in 0..at { open_places_at(word, earlier) >= lowest }
+    invariant every earlier in 0..root { open_places_at(word, earlier) > lowest }
 
-    if height < lowest { (root, lowest) = (at, height) }
-    height += children - 1
+    if open_places < lowest { (root, lowest) = (at, open_places) }
+    open_places += children - 1
   }
 
   prove is_first_lowest(word, root)
@@ -52,17 +53,10 @@ pub spec fn root_in(word: [Int]) -> Int {
   range_list(0, word.size).find_where(start => is_tree_code(rotated(word, start))) else 0
 }
 
-// How many more children than nodes come before `at`.
-spec fn height_at(word: [Int], at: Int) -> Int {
-  require 0 <= at <= word.size
-
-  word[..at].sum() - at
-}
-
 spec fn is_first_lowest(word: [Int], start: Int) -> Bool {
   0 <= start < word.size
-    and (every at in 0..start { height_at(word, at) > height_at(word, start) })
-    and every at in start..word.size { height_at(word, at) >= height_at(word, start) }
+    and (every at in 0..start { open_places_at(word, at) > open_places_at(word, start) })
+    and every at in start..word.size { open_places_at(word, at) >= open_places_at(word, start) }
 }
 
 proof fn rotation_is_tree_at_first_lowest(word: [Int], start: Int) {
@@ -73,32 +67,32 @@ proof fn rotation_is_tree_at_first_lowest(word: [Int], start: Int) {
   spec code = rotated(word, start)
   spec tail = word.size - start
   prove every at in start..word.size {
-    height_at(code, at - start) == height_at(word, at) - height_at(word, start)
+    open_places_at(code, at - start) == open_places_at(word, at) - open_places_at(word, start) + 1
   }
 
   prove every at in 0..start {
-    height_at(code, at + tail) == height_at(word, at) - height_at(word, start) - 1
+    open_places_at(code, at + tail) == open_places_at(word, at) - open_places_at(word, start)
   } by {
-    height_after_rotation(word, start, at + tail)
+    open_places_after_rotation(word, start, at + tail)
   }
 
   prove if is_first_lowest(word, start) {
-    every node in 0..code.size { code[..node].sum() >= node }
+    every node in 0..code.size { open_places_at(code, node) >= 1 }
   } by {
-    prove every node in 0..code.size { code[..node].sum() >= node } by {
-      height_after_rotation(word, start, node)
+    prove every node in 0..code.size { open_places_at(code, node) >= 1 } by {
+      open_places_after_rotation(word, start, node)
     }
   }
 }
 
-proof fn height_after_rotation(word: [Int], start: Int, node: Int) {
+proof fn open_places_after_rotation(word: [Int], start: Int, node: Int) {
   require is_balanced(word), 0 <= start < word.size, 0 <= node < word.size
 
-  claim height_at(rotated(word, start), node) + height_at(word, start)
+  claim open_places_at(rotated(word, start), node) + open_places_at(word, start)
     == if start + node < word.size {
-      height_at(word, start + node)
+      open_places_at(word, start + node) + 1
     } else {
-      height_at(word, start + node - word.size) - 1
+      open_places_at(word, start + node - word.size)
     }
 }
 

@@ -11,7 +11,7 @@ import ../shrinking/cuts { Traced }
 import ../shrinking/shrinking { BadShrink, Shrunk }
 import ../walking/building { build_node, was_built }
 import ../walking/postorder { Postorder }
-import ../walking/preorder { BadCode, is_fault_of_code, is_tree_code }
+import ../walking/preorder { BadCode, is_fault_of_code, is_tree_code, open_places_at }
 import ../walking/shapes { BadShape, check_room }
 import ./ordered_laws {
   bounds_by_leaves, code_by_counts, code_by_leaves, code_by_size, most_leaves, one_more_flag,
@@ -239,9 +239,9 @@ pub fn OrderedTree.shape_of<T>(root: T, limit: Int, children_of: fn(T) -> [T]) -
   while unvisited.pop() is some(parent) {
     decreases limit - code.size
     invariant code.size + unvisited.size <= limit
-    invariant unvisited.size == 1 + code.sum() - code.size
+    invariant unvisited.size == open_places_at(code, code.size)
     invariant every earlier in 0..code.size {
-      code[earlier] >= 0 and code[..earlier].sum() >= earlier
+      code[earlier] >= 0 and open_places_at(code, earlier) >= 1
     }
 
     invariant is_on_course(root, children_of, code, unvisited)
@@ -297,7 +297,7 @@ pub fn OrderedTree.shape_by_position<T>(
   while unvisited.pop() is some(parent) {
     decreases limit - code.size
     invariant code.size + unvisited.size <= limit
-    invariant unvisited.size == 1 + code.sum() - code.size
+    invariant unvisited.size == open_places_at(code, code.size)
     invariant position_laws.is_on_course(root, count_of, child_at, code, unvisited)
 
     spec others = unvisited

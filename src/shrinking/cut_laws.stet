@@ -1,6 +1,9 @@
 // Says what a cut does to a tree's code, and proves that what's left is a tree.
 
-import ../walking/preorder { after_subtrees, child_is_a_node, is_tree_code, subtrees_follow_on }
+import ../walking/preorder {
+  after_subtrees, child_is_a_node, is_tree_code, open_places_at, subtrees_end_when_full,
+  subtrees_follow_on,
+}
 import ./cuts { Cut }
 
 // Returns the position after the subtree of `node`.
@@ -61,26 +64,11 @@ pub proof fn children_are_inside(code: [Int], node: Int, count: Int) {
       and end_of(code, child) == after_subtrees(code, node + 1, count + 1)
   }
 
+  subtrees_end_when_full(code, node, 1)
   subtrees_follow_on(code, node + 1, count, code[node] - count)
   if count < code[node] {
     child_is_a_node(code, node, count)
     subtrees_follow_on(code, node + 1, count + 1, code[node] - count - 1)
-  }
-}
-
-// Some whole subtrees have one more node each than they have children, and no start of them does.
-proof fn subtrees_end_when_full(code: [Int], start: Int, count: Int) {
-  require is_tree_code(code), 0 <= start <= code.size, 0 <= count <= 1 + code[..start].sum() - start
-  decreases code.size - start
-
-  spec end = after_subtrees(code, start, count)
-
-  claim start + count <= end <= code.size
-  claim code[..end].sum() - end == code[..start].sum() - start - count
-  claim every at in start..end { code[..at].sum() - at > code[..start].sum() - start - count }
-
-  if count > 0 {
-    subtrees_end_when_full(code, start + 1, count - 1 + code[start])
   }
 }
 
@@ -104,9 +92,9 @@ pub proof fn removal_leaves_a_tree(code: [Int], node: Int, first: Int, count: In
 
   // Up to the gap there are `count` fewer places to fill, and after it as many as there were.
   spec left = fewer[..from] + fewer[to..]
-  prove every at in node + 1..=from { left[..at].sum() == code[..at].sum() - count }
+  prove every at in node + 1..=from { open_places_at(left, at) == open_places_at(code, at) - count }
   prove every at in from..=left.size {
-    left[..at].sum() - at == code[..at + to - from].sum() - (at + to - from)
+    open_places_at(left, at) == open_places_at(code, at + to - from)
   }
 }
 
@@ -123,13 +111,14 @@ pub proof fn lift_leaves_a_tree(code: [Int], node: Int, below: Int) {
 
   // The lifted subtree fills one place, as the one that it replaces did.
   spec left = code[..node] + code[below..below + size] + code[end..]
-  prove every at in 0..=node { left[..at].sum() == code[..at].sum() }
+  prove every at in 0..=node { open_places_at(left, at) == open_places_at(code, at) }
   prove every at in node..=node + size {
-    left[..at].sum() == code[..node].sum() + code[..below + at - node].sum() - code[..below].sum()
+    open_places_at(left, at) - open_places_at(code, node)
+      == open_places_at(code, below + at - node) - open_places_at(code, below)
   }
 
   prove every at in node + size..=left.size {
-    left[..at].sum() - at == code[..at + end - node - size].sum() - (at + end - node - size)
+    open_places_at(left, at) == open_places_at(code, at + end - node - size)
   }
 }
 

@@ -17,11 +17,19 @@ BadCode is Shown {
   }
 }
 
+// Returns how many places are still waiting for a node, after the first `at` nodes. There's one for
+// the root at the start. Each node fills one, and opens one for each of its children.
+pub spec fn open_places_at(code: [Int], at: Int) -> Int {
+  require 0 <= at <= code.size
+
+  1 + code[..at].sum() - at
+}
+
 // Each node but the root is the child of an earlier one, and no child is missing.
 pub spec fn is_tree_code(code: [Int]) -> Bool {
   (every children in code { children >= 0 })
     and code.sum() == code.size - 1
-    and every node in 0..code.size { code[..node].sum() >= node }
+    and every node in 0..code.size { open_places_at(code, node) >= 1 }
 }
 
 // What `fault` says of `code` is true.
@@ -36,8 +44,8 @@ pub spec fn is_fault_of_code(fault: BadCode, code: [Int]) -> Bool {
 // Some start of `code` is a tree so far, but needs more nodes than the whole code has.
 spec fn wants_more_nodes(code: [Int]) -> Bool {
   any end in 0..=code.size {
-    1 + code[..end].sum() > code.size
-      and every node in 0..end { code[node] >= 0 and code[..node].sum() >= node }
+    open_places_at(code, end) > code.size - end
+      and every node in 0..end { code[node] >= 0 and open_places_at(code, node) >= 1 }
   }
 }
 
@@ -47,8 +55,8 @@ pub fn check_code(code: [Int]) fails BadCode {
 
   var open_places = 1
   for node, children in code {
-    invariant open_places == 1 + code[..node].sum() - node
-    invariant every earlier in 0..node { code[earlier] >= 0 and code[..earlier].sum() >= earlier }
+    invariant open_places == open_places_at(code, node)
+    invariant every earlier in 0..node { code[earlier] >= 0 and open_places_at(code, earlier) >= 1 }
 
     if open_places == 0 { fail :goes_on(node) }
     if children < 0 { fail :out_of_range(node) }
@@ -95,7 +103,7 @@ pub proof fn child_is_a_node(code: [Int], node: Int, earlier: Int) {
 
   claim node < after_subtrees(code, node + 1, earlier) < code.size
 
-  subtree_fills_one_place(code, node + 1, earlier)
+  subtrees_end_when_full(code, node + 1, earlier)
 }
 
 pub proof fn tree_is_one_subtree(code: [Int]) {
@@ -103,24 +111,23 @@ pub proof fn tree_is_one_subtree(code: [Int]) {
 
   claim after_subtrees(code, 0, 1) == code.size
 
-  subtree_fills_one_place(code, 0, 1)
+  subtrees_end_when_full(code, 0, 1)
 }
 
-proof fn subtree_fills_one_place(code: [Int], start: Int, count: Int) {
+// Each whole subtree fills one place, and the last of those isn't filled until they end.
+pub proof fn subtrees_end_when_full(code: [Int], start: Int, count: Int) {
   require is_tree_code(code), 0 <= start <= code.size, 0 <= count <= open_places_at(code, start)
   decreases code.size - start
 
   spec end = after_subtrees(code, start, count)
 
-  claim end <= code.size and open_places_at(code, end) == open_places_at(code, start) - count
+  claim start + count <= end <= code.size
+  claim open_places_at(code, end) == open_places_at(code, start) - count
+  claim every at in start..end {
+    open_places_at(code, at) > open_places_at(code, start) - count
+  }
 
   if count > 0 {
-    subtree_fills_one_place(code, start + 1, count - 1 + code[start])
+    subtrees_end_when_full(code, start + 1, count - 1 + code[start])
   }
-}
-
-spec fn open_places_at(code: [Int], at: Int) -> Int {
-  require 0 <= at <= code.size
-
-  1 + code[..at].sum() - at
 }

@@ -3,7 +3,9 @@
 
 import ./rotation { is_balanced }
 
-// This is the most items that a list can hold. Memory runs out long before.
+// This is the most items that a list can hold. Memory runs out long before. The claims on what's
+// refused write `1 << 48` on purpose, so that a slip here would break them, and not change them
+// too.
 pub const max_nodes = 1 << 48
 
 // Why no tree fits a request. Only the leaves can be changed without changing how many children
@@ -54,24 +56,22 @@ pub fn check_leaves(leaves: Int, most: Int) fails Refusal {
 
 // Returns the number of nodes in a tree with these counts.
 pub fn check_counts(counts: [Int]) -> Int fails Refusal {
-  spec is_countable = counts.all(count => count >= 0) and counts.sum() <= 1 << 48
-  spec surplus = spare_nodes(counts)
-
-  claim succeeds == (is_countable and surplus == 0)
+  claim succeeds == describe_a_tree(counts)
   claim if succeeds { result == counts.sum() and result >= 1 }
-  claim if is_countable and surplus > 0 { fails :leaf_surplus(amount) and amount == surplus }
-  claim if is_countable and surplus < 0 { fails :leaf_shortage(amount) and amount == -surplus }
   claim if fails refusal { is_fault_of_counts(refusal, counts) }
 
   if counts.find_where(count => count < 0) is some(children) { fail :negative_count(children) }
 
+  // A number of children is a position in `counts`, and no `Size` is above 2^56. So the places of
+  // 2^48 nodes can be too many for an Int, but they fit in an i128.
+  spec most_children = 1 << 56
   var nodes = 0, places: i128 = 1  // The root has a place without being a child.
   for children, count in counts {
     invariant nodes == counts[..children].sum() and nodes <= max_nodes
-    invariant 0 <= nodes and 1 <= places <= 1 + (1 << 56) * nodes
+    invariant 0 <= nodes and 1 <= places <= 1 + most_children * nodes
 
     if count > max_nodes - nodes { fail :too_many_nodes }
-    prove 0 <= children * count <= (1 << 56) * count
+    prove 0 <= children * count <= most_children * count
     nodes += count
     places += i128(children) * i128(count)
   }

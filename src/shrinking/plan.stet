@@ -7,25 +7,43 @@ import ./cut_laws { is_step }
 import ./cuts { Allowed, Cut, Traced }
 import ./large_cuts { can_go_on_from, large_cuts }
 
+type LargeSize = Int where it > 1
+
+type Phase =
+  | sweeping(LargeSize)  // This holds the fewest nodes that a cut removes.
+  | stepping             // Only single steps are tried.
+
+// A cut of one node isn't large, so that's where the single steps take over.
+fn phase_for(least: Int) -> Phase {
+  if least > 1 { :sweeping(least) } else { :stepping }
+}
+
+// This falls from each phase to the next.
+spec fn rank_of(phase: Phase) -> Int {
+  match phase {
+    :sweeping(least) => least
+    :stepping => 0
+  }
+}
+
 pub type Plan {
   pub readonly tree: Traced,
   pub readonly allowed: Allowed,
-  // Each of `cuts` removes this many nodes or more. From 1 down, they're the single steps.
-  least: Int,
+  phase: Phase,
   cuts: List<Cut>,
   at: Int,                         // This is the position in `cuts` to go on from.
   pub readonly refused: Set<Cut>,  // These cuts of `tree` didn't show the bug.
 }
   claim 0 <= @at and every cut in @cuts { @allowed.lets_cut(@tree, cut) }
-  claim if @least <= 1 { has_every_step(@cuts, @tree, @allowed) }
+  claim if @phase is :stepping { has_every_step(@cuts, @tree, @allowed) }
 
 pub fn Plan.new(take tree: Traced, take allowed: Allowed) -> Plan {
   claim identical(result.tree, old tree) and identical(result.allowed, old allowed)
   claim every cut: Cut { not result.refused.has(cut) }
 
-  least = tree.code.size / 2
-  cuts = cuts_to_try(tree, allowed, least, none)
-  Plan { tree, allowed, least, cuts, at: 0, refused: Set() }
+  phase = phase_for(tree.code.size / 2)
+  cuts = cuts_to_try(tree, allowed, phase, none)
+  Plan { tree, allowed, phase, cuts, at: 0, refused: Set() }
 }
 
 // Returns a cut that hasn't been refused, or none if every allowed single step has been.
@@ -41,9 +59,9 @@ pub fn Plan.next(edit self) -> Cut? {
   }
 
   loop {
-    decreases (max(@least, 1), @at)
+    decreases (rank_of(@phase), @at)
     invariant 0 <= @at and every cut in @cuts { @allowed.lets_cut(@tree, cut) }
-    invariant if @least <= 1 { has_every_step(@cuts, @tree, @allowed) }
+    invariant if @phase is :stepping { has_every_step(@cuts, @tree, @allowed) }
 
     for at in @at..@cuts.size {
       if not @refused.has(@cuts[at]) {
@@ -52,11 +70,12 @@ pub fn Plan.next(edit self) -> Cut? {
       }
     }
 
-    if @least > 1 {
-      @least = min(@least, @tree.code.size) / 2
-      @cuts = cuts_to_try(@tree, @allowed, @least, none)
-    } else if @at == 0 {
-      return none
+    match @phase {
+      :sweeping(least) => {
+        @phase = phase_for(min(least, @tree.code.size) / 2)
+        @cuts = cuts_to_try(@tree, @allowed, @phase, none)
+      }
+      :stepping => if @at == 0 { return none }
     }
 
     @at = 0
@@ -75,17 +94,22 @@ pub fn Plan.accept(edit self, cut: Cut, take smaller: Traced) {
 
   @tree = smaller
   @refused = Set()
-  @cuts = cuts_to_try(@tree, @allowed, @least, cut)
-  if @least > 1 { @at = 0 }  // A list of large cuts starts at `cut`, but the steps are all listed.
+  @cuts = cuts_to_try(@tree, @allowed, @phase, cut)
+
+  // A list of large cuts starts at `cut`, but the steps are all listed.
+  if @phase is :sweeping(_) { @at = 0 }
 }
 
-fn cuts_to_try(tree: Traced, allowed: Allowed, least: Int, accepted: Cut?) -> List<Cut> {
+fn cuts_to_try(tree: Traced, allowed: Allowed, phase: Phase, accepted: Cut?) -> List<Cut> {
   proved require if accepted is some(cut) { can_go_on_from(tree, cut) }
 
   claim every cut in result { allowed.lets_cut(tree, cut) }
-  claim if least <= 1 { has_every_step(result, tree, allowed) }
+  claim if phase is :stepping { has_every_step(result, tree, allowed) }
 
-  if least > 1 { large_cuts(tree, allowed, least, accepted) } else { single_steps(tree, allowed) }
+  match phase {
+    :sweeping(least) => large_cuts(tree, allowed, least, accepted)
+    :stepping => single_steps(tree, allowed)
+  }
 }
 
 // Returns each single step that gives an allowed tree, once.

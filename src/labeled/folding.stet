@@ -22,10 +22,10 @@ pub fn LabeledTree.fold<T: Owned, E>(self, build: fn(Int, take List<T>) -> T fai
 
   (first_child, next_sibling) = link_children(@parent_of)
   var subtrees = List<T?>.filled_by(@size(), _ => none)
-  for step, node in @pruning_order {
+  for step, node in @prufer_order {
     invariant subtrees.size == @size()
     invariant every other: Int {
-      (build_node(other) called) == @pruning_order[..step].has(other)
+      (build_node(other) called) == @prufer_order[..step].has(other)
     }
 
     invariant every other, entry in subtrees {
@@ -33,9 +33,9 @@ pub fn LabeledTree.fold<T: Owned, E>(self, build: fn(Int, take List<T>) -> T fai
     }
 
     // A subtree is kept from when it's built until its parent is.
-    invariant every other in @pruning_order[..step] {
+    invariant every other in @prufer_order[..step] {
       subtrees[other] is not none
-        or (@parent_of[other] is some(parent) and @pruning_order[..step].has(parent))
+        or (@parent_of[other] is some(parent) and @prufer_order[..step].has(parent))
     }
 
     spec own = children_of(@parent_of, node)
@@ -51,15 +51,15 @@ pub fn LabeledTree.fold<T: Owned, E>(self, build: fn(Int, take List<T>) -> T fai
         if entry is some(subtree) { was_built(other, subtree) }
       }
 
-      invariant every other in @pruning_order[..step] {
+      invariant every other in @prufer_order[..step] {
         subtrees[other] is not none
           or (@parent_of[other] is some(parent)
-            and (@pruning_order[..step].has(parent) or (parent == node and other < from)))
+            and (@prufer_order[..step].has(parent) or (parent == node and other < from)))
       }
 
       proof parent_laws.rest_follow_first_child(@parent_of, node, from)
-      prove @pruning_order[..step].has(child) and not @pruning_order[..step].has(node)
-      children.push(subtrees[child].take() else panic("a child is pruned before its parent"))
+      prove @prufer_order[..step].has(child) and not @prufer_order[..step].has(node)
+      children.push(subtrees[child].take() else panic("a child comes before its parent"))
       next = next_sibling[child]
       spec from = child + 1
     }
@@ -68,7 +68,7 @@ pub fn LabeledTree.fold<T: Owned, E>(self, build: fn(Int, take List<T>) -> T fai
   }
 
   proof parents_form_a_tree(self)
-  subtrees[@pruning_order[@size() - 1]].take() else panic("the root is pruned last")
+  subtrees[@prufer_order[@size() - 1]].take() else panic("the root comes last")
 }
 
 // Returns each node's smallest child, and each node's next larger sibling.

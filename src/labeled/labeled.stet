@@ -15,9 +15,9 @@ import ../shrinking/shrinking { BadShrink, Shrunk }
 import ../walking/building { build_node, was_built }
 import ../walking/preorder { BadCode }
 import ./labeled_laws { bounds_by_counts, code_by_counts, names_parents }
+import ./leaf_queue { LeafQueue, removed, some_node_is_a_leaf }
 import ./parent_laws { children_from, children_of, form_a_tree, is_fault_of_parents }
-import ./pruner { Pruner, removed, some_node_is_a_leaf }
-import ./pruning_laws {
+import ./prufer_laws {
   ends_at_root, is_leaf, is_unnamed, lists_parents, takes_smallest_leaves, takes_smallest_unnamed,
 }
 
@@ -25,10 +25,10 @@ pub type LabeledTree {
   parent_of: List<Int?>,
 
   // The order in which the nodes go if the smallest leaf is always removed. The root is last.
-  pruning_order: List<Int>,
+  prufer_order: List<Int>,
 }
-  claim ends_at_root(@parent_of, @pruning_order)
-  claim takes_smallest_leaves(@parent_of, @pruning_order)
+  claim ends_at_root(@parent_of, @prufer_order)
+  claim takes_smallest_leaves(@parent_of, @prufer_order)
 
 LabeledTree is Equal
 

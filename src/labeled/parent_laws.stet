@@ -1,7 +1,7 @@
 // Says which lists of parents are trees, without regard to how the package takes one apart.
 
 import ./labeled { BadParents }
-import ./pruning_laws { ends_at_root, takes_smallest_leaves }
+import ./prufer_laws { ends_at_root, takes_smallest_leaves }
 
 // There's one root, and each node's ancestors lead to it.
 pub spec fn form_a_tree(parents: [Int?]) -> Bool {
@@ -87,7 +87,7 @@ pub proof fn node_left_is_cut_off(parents: [Int?], gone: [Int], root: Int, node:
   }
 }
 
-pub proof fn what_prunes_to_its_root_is_a_tree(parents: [Int?], order: [Int]) {
+pub proof fn what_ends_at_its_root_is_a_tree(parents: [Int?], order: [Int]) {
   require ends_at_root(parents, order), takes_smallest_leaves(parents, order)
 
   claim form_a_tree(parents)
@@ -97,13 +97,13 @@ pub proof fn what_prunes_to_its_root_is_a_tree(parents: [Int?], order: [Int]) {
     (parents[node] is none) == (node == root) and reaches_root(parents, node, parents.size)
   } by {
     if order.find(node) is some(step) {
-      pruned_node_reaches_root(parents, order, step, parents.size)
+      node_in_order_reaches_root(parents, order, step, parents.size)
     }
   }
 }
 
-// A node's parent is pruned after it, so each step up leaves fewer nodes to go through.
-proof fn pruned_node_reaches_root(parents: [Int?], order: [Int], step: Int, limit: Int) {
+// A node's parent comes after it, so each step up leaves fewer nodes to go through.
+proof fn node_in_order_reaches_root(parents: [Int?], order: [Int], step: Int, limit: Int) {
   require ends_at_root(parents, order), takes_smallest_leaves(parents, order)
   require 0 <= step < order.size, limit >= order.size - step
   decreases order.size - step
@@ -113,7 +113,7 @@ proof fn pruned_node_reaches_root(parents: [Int?], order: [Int], step: Int, limi
   if parents[order[step]] is some(parent) {
     prove 0 <= parent < parents.size
     if order.find(parent) is some(later) {
-      pruned_node_reaches_root(parents, order, later, limit - 1)
+      node_in_order_reaches_root(parents, order, later, limit - 1)
     }
   }
 }

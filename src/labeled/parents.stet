@@ -41,45 +41,45 @@ pub fn LabeledTree.from_parents(parents: [Int?]) -> LabeledTree fails BadParents
     child_counts[parent] += 1
   }
 
-  var pruner = Pruner.new(child_counts), pruning_order = List<Int>()
+  var queue = LeafQueue.new(child_counts), prufer_order = List<Int>()
   spec var links = parents  // These are the parents of the nodes that are left.
-  while pruner.leaf is some(leaf) and parents[leaf] is some(parent) {
-    decreases parents.size - pruning_order.size
-    invariant pruner.children_left.size == parents.size and links.size == parents.size
-    invariant pruner.children_left.count_of(removed) == pruning_order.size
-    invariant pruner.children_left.sum() == parents.size - 1 - 2 * pruning_order.size
-    invariant not pruning_order.has(root)
+  while queue.leaf is some(leaf) and parents[leaf] is some(parent) {
+    decreases parents.size - prufer_order.size
+    invariant queue.children_left.size == parents.size and links.size == parents.size
+    invariant queue.children_left.count_of(removed) == prufer_order.size
+    invariant queue.children_left.sum() == parents.size - 1 - 2 * prufer_order.size
+    invariant not prufer_order.has(root)
     invariant every node in 0..parents.size {
-      if pruning_order.has(node) {
-        pruner.children_left[node] == removed and links[node] is none
+      if prufer_order.has(node) {
+        queue.children_left[node] == removed and links[node] is none
       } else {
-        pruner.children_left[node] == links.count_of(some(node)) and links[node] == parents[node]
+        queue.children_left[node] == links.count_of(some(node)) and links[node] == parents[node]
       }
     }
 
-    invariant takes_smallest_leaves(parents, pruning_order)
+    invariant takes_smallest_leaves(parents, prufer_order)
 
-    prove is_leaf(parents, pruning_order, leaf)
-    prove every smaller in 0..leaf { not is_leaf(parents, pruning_order, smaller) }
-    pruning_order.push(leaf)
-    pruner.remove_leaf(parent)
+    prove is_leaf(parents, prufer_order, leaf)
+    prove every smaller in 0..leaf { not is_leaf(parents, prufer_order, smaller) }
+    prufer_order.push(leaf)
+    queue.remove_leaf(parent)
     spec links = links.with_item_at(leaf, none)
   }
 
   // The root has lost all its descendants by now, so any other node that's left isn't one.
-  proof some_node_is_a_leaf(pruner.children_left)
-  prove pruner.leaf == root
+  proof some_node_is_a_leaf(queue.children_left)
+  prove queue.leaf == root
 
-  for node, children in pruner.children_left {
+  for node, children in queue.children_left {
     if node != root and children != removed {
-      proof parent_laws.node_left_is_cut_off(parents, pruning_order, root, node, parents.size)
+      proof parent_laws.node_left_is_cut_off(parents, prufer_order, root, node, parents.size)
       fail :cut_off(node)
     }
   }
 
-  prove pruning_order.size == parents.size - 1
-  prove is_leaf(parents, pruning_order, root)
-  pruning_order.push(root)
-  proof parent_laws.what_prunes_to_its_root_is_a_tree(parents, pruning_order)
-  LabeledTree { parent_of: copy parents, pruning_order }
+  prove prufer_order.size == parents.size - 1
+  prove is_leaf(parents, prufer_order, root)
+  prufer_order.push(root)
+  proof parent_laws.what_ends_at_its_root_is_a_tree(parents, prufer_order)
+  LabeledTree { parent_of: copy parents, prufer_order }
 }

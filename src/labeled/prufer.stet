@@ -5,9 +5,9 @@ part of labeled
 // Returns the tree's Prüfer sequence, which is the parent of each node in turn as the smallest leaf
 // is removed. A tree of n nodes has n - 1 numbers, of which the last is the root.
 pub fn LabeledTree.encode(self) -> List<Int> {
-  claim lists_parents(result, @parent_of, @pruning_order)
+  claim lists_parents(result, @parent_of, @prufer_order)
 
-  @pruning_order[..@size() - 1].map(
+  @prufer_order[..@size() - 1].map(
     node => @parent_of[node] else panic("only the root has no parent")
   )
 }
@@ -28,7 +28,7 @@ pub fn LabeledTree.decode(code: [Int]) -> LabeledTree fails BadCode {
 fn from_code(code: [Int]) -> LabeledTree {
   proved require every node in code { 0 <= node <= code.size }
 
-  claim lists_parents(code, result.parent_of, result.pruning_order)
+  claim lists_parents(code, result.parent_of, result.prufer_order)
   claim every node in 0..=code.size { result.parent_of.count_of(some(node)) == code.count_of(node) }
 
   var child_counts = List.filled(code.size + 1, 0)
@@ -39,18 +39,18 @@ fn from_code(code: [Int]) -> LabeledTree {
     child_counts[parent] += 1
   }
 
-  var pruner = Pruner.new(child_counts)
-  var parent_of = List<Int?>.filled(code.size + 1, none), pruning_order = List<Int>()
+  var queue = LeafQueue.new(child_counts)
+  var parent_of = List<Int?>.filled(code.size + 1, none), prufer_order = List<Int>()
   for step, parent in code {
-    invariant pruning_order.size == step and parent_of.size == code.size + 1
-    invariant pruner.children_left.size == code.size + 1
-    invariant pruner.children_left.count_of(removed) == step
-    invariant pruner.children_left.sum() == code.size - 2 * step
+    invariant prufer_order.size == step and parent_of.size == code.size + 1
+    invariant queue.children_left.size == code.size + 1
+    invariant queue.children_left.count_of(removed) == step
+    invariant queue.children_left.sum() == code.size - 2 * step
     invariant every node in 0..=code.size {
-      if pruning_order.has(node) {
-        pruner.children_left[node] == removed and code[step..].count_of(node) == 0
+      if prufer_order.has(node) {
+        queue.children_left[node] == removed and code[step..].count_of(node) == 0
       } else {
-        pruner.children_left[node] == code[step..].count_of(node) and parent_of[node] is none
+        queue.children_left[node] == code[step..].count_of(node) and parent_of[node] is none
       }
     }
 
@@ -58,24 +58,24 @@ fn from_code(code: [Int]) -> LabeledTree {
       parent_of.count_of(some(node)) == code[..step].count_of(node)
     }
 
-    invariant takes_smallest_unnamed(code, pruning_order)
-    invariant every earlier in 0..step { parent_of[pruning_order[earlier]] == code[earlier] }
+    invariant takes_smallest_unnamed(code, prufer_order)
+    invariant every earlier in 0..step { parent_of[prufer_order[earlier]] == code[earlier] }
     invariant every entry in parent_of {
       if entry is some(node) { 0 <= node <= code.size }
     }
 
-    proof some_node_is_a_leaf(pruner.children_left)
-    leaf = pruner.leaf else panic("more nodes are left than numbers of the code")
-    prove is_unnamed(code[step..], pruning_order, leaf)
+    proof some_node_is_a_leaf(queue.children_left)
+    leaf = queue.leaf else panic("more nodes are left than numbers of the code")
+    prove is_unnamed(code[step..], prufer_order, leaf)
     parent_of[leaf] = parent
-    pruning_order.push(leaf)
-    pruner.remove_leaf(parent)
+    prufer_order.push(leaf)
+    queue.remove_leaf(parent)
   }
 
-  proof some_node_is_a_leaf(pruner.children_left)
-  root = pruner.leaf else panic("one node is left")
-  prove every node in 0..=code.size { node == root or pruner.children_left[node] == removed }
-  pruning_order.push(root)
-  proof pruning_laws.orders_agree(code, parent_of, pruning_order)
-  LabeledTree { parent_of, pruning_order }
+  proof some_node_is_a_leaf(queue.children_left)
+  root = queue.leaf else panic("one node is left")
+  prove every node in 0..=code.size { node == root or queue.children_left[node] == removed }
+  prufer_order.push(root)
+  proof prufer_laws.orders_agree(code, parent_of, prufer_order)
+  LabeledTree { parent_of, prufer_order }
 }

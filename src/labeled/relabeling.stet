@@ -26,7 +26,7 @@ fn LabeledTree.in_preorder(self) -> Traced {
   // far it comes after its parent in preorder: 1 for the parent, plus its earlier siblings'
   // subtrees.
   var sizes = List.filled(@size(), 1), offsets = List.filled(@size(), 0)
-  for node in @pruning_order {
+  for node in @prufer_order {
     if @parent_of[node] is some(parent) {
       offsets[node] = sizes[parent]
       sizes[parent] += sizes[node]
@@ -36,7 +36,7 @@ fn LabeledTree.in_preorder(self) -> Traced {
   // Going down, `positions[node]` is its place in preorder, where the root's is 0.
   var positions = List.filled(@size(), 0)
   var code = List.filled(@size(), 0), origins = List.filled(@size(), 0)
-  for node in reverse @pruning_order {
+  for node in reverse @prufer_order {
     if @parent_of[node] is some(parent) {
       positions[node] = positions[parent] + offsets[node]
       code[positions[parent]] += 1

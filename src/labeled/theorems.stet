@@ -9,11 +9,11 @@ pub proof fn same_code_means_same_tree(a: LabeledTree, b: LabeledTree) {
   claim a == b
 
   spec code = a.encode()
-  pruning_laws.orders_agree(code, a.parent_of, a.pruning_order)
+  prufer_laws.orders_agree(code, a.parent_of, a.prufer_order)
 
   // Both trees lose their leaves as a decoder of this code would, and so in the same order.
-  pruning_laws.orders_agree(code, b.parent_of, b.pruning_order)
-  pruning_laws.code_decides_order(code, a.pruning_order, b.pruning_order, code.size + 1)
+  prufer_laws.orders_agree(code, b.parent_of, b.prufer_order)
+  prufer_laws.code_decides_order(code, a.prufer_order, b.prufer_order, code.size + 1)
 }
 
 pub proof fn tree_comes_back_from_its_code(tree: LabeledTree) {
@@ -29,13 +29,13 @@ pub proof fn same_parents_mean_same_code(a: LabeledTree, b: LabeledTree) {
 
   claim a == b and a.encode() == b.encode()
 
-  pruning_laws.parents_decide_order(a.parent_of, a.pruning_order, b.pruning_order, a.size())
+  prufer_laws.parents_decide_order(a.parent_of, a.prufer_order, b.prufer_order, a.size())
 }
 
 pub proof fn parents_form_a_tree(tree: LabeledTree) {
   claim form_a_tree(tree.parents())
 
-  parent_laws.what_prunes_to_its_root_is_a_tree(tree.parent_of, tree.pruning_order)
+  parent_laws.what_ends_at_its_root_is_a_tree(tree.parent_of, tree.prufer_order)
 }
 
 pub proof fn tree_comes_back_from_its_parents(tree: LabeledTree) {
@@ -52,7 +52,7 @@ pub proof fn code_names_parents(tree: LabeledTree) {
   claim names_parents(code, child_counts) and child_counts.sum() == code.size
 
   prove every node in 0..=code.size { child_counts[node] == code.count_of(node) } by {
-    pruning_laws.code_counts_children(code, tree.parent_of, tree.pruning_order, node)
+    prufer_laws.code_counts_children(code, tree.parent_of, tree.prufer_order, node)
   }
 
   counts_add_up(code, child_counts, child_counts.size)

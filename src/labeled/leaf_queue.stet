@@ -5,7 +5,7 @@
 // Stands for a node that's gone, in place of its number of children.
 pub const removed = -1
 
-pub type Pruner {
+pub type LeafQueue {
   pub readonly children_left: List<Int>,
   pub readonly leaf: Int?,  // This is the smallest node that has no children left.
   scanned: Int,
@@ -17,15 +17,15 @@ pub type Pruner {
   claim @scanned == @children_left.size or (@leaf is some(leaf) and leaf < @scanned)
   claim every node in 0..@scanned { @children_left[node] != 0 or @leaf == node }
 
-pub fn Pruner.new(take child_counts: List<Int>) -> Pruner {
+pub fn LeafQueue.new(take child_counts: List<Int>) -> LeafQueue {
   claim result.children_left == old child_counts
 
   (leaf, scanned) = scan(child_counts, 0)
-  Pruner { children_left: child_counts, leaf, scanned }
+  LeafQueue { children_left: child_counts, leaf, scanned }
 }
 
 // Removes the smallest leaf, which is a child of `parent`.
-pub fn Pruner.remove_leaf(edit self, parent: Int) {
+pub fn LeafQueue.remove_leaf(edit self, parent: Int) {
   require @leaf is not none, 0 <= parent < @children_left.size, @children_left[parent] > 0
 
   claim old @leaf is some(leaf)

@@ -13,6 +13,7 @@ import ../drawing/source {
 import ../ordered/ordered { OrderedTree }
 import ../shrinking/cuts { Traced }
 import ../shrinking/shrinking { BadShrink, Shrunk }
+import ../walking/building { build_binary_node, was_built_binary }
 import ../walking/postorder { Postorder }
 import ../walking/preorder {
   BadCode, after_subtrees, is_fault_of_code, is_tree_code, open_places_at,
@@ -186,18 +187,18 @@ pub fn BinaryTree.decode(code: [Branches]) -> BinaryTree fails BadCode {
 pub fn BinaryTree.fold<T: Owned, E>(self, build: fn(Int, take T?, take T?) -> T fails E) -> T
     fails E {
   // No node is built twice, and each is built from what was built for its own children.
-  claim before build_node<T>(node, left, right, _) {
+  claim before build_binary_node<T>(node, left, right, _) {
     0 <= node < @size()
-      and not build_node(node) called
+      and not build_binary_node(node) called
       and (left is not none) == @encode()[node].has_left
       and (right is not none) == @encode()[node].has_right
-      and (if left is some(child) { was_built(node + 1, child) })
-      and if right is some(child) { was_built(right_child(@encode(), node), child) }
+      and (if left is some(child) { was_built_binary(node + 1, child) })
+      and if right is some(child) { was_built_binary(right_child(@encode(), node), child) }
   } except [build]
 
   // Every node is built, and the result is the root's.
   claim if succeeds {
-    was_built(0, result) and every node in 0..@size() { build_node(node) called }
+    was_built_binary(0, result) and every node in 0..@size() { build_binary_node(node) called }
   } except [build]
 
   shape = child_counts(@code)
@@ -206,31 +207,15 @@ pub fn BinaryTree.fold<T: Owned, E>(self, build: fn(Int, take T?, take T?) -> T 
   while walk.next() is some(node) {
     decreases walk.nodes_left()
     invariant walk.code == shape and subtrees.size == walk.waiting.size
-    invariant every at, subtree in subtrees { was_built(walk.waiting[at], subtree) }
-    invariant every other: Int { (build_node(other) called) == walk.has_visited(other) }
+    invariant every at, subtree in subtrees { was_built_binary(walk.waiting[at], subtree) }
+    invariant every other: Int { (build_binary_node(other) called) == walk.has_visited(other) }
 
     right = if @code[node].has_right { subtrees.pop() } else { none }
     left = if @code[node].has_left { subtrees.pop() } else { none }
-    subtrees.push(build_node(node, left, right, build))
+    subtrees.push(build_binary_node(node, left, right, build))
   }
 
   subtrees.pop() else panic("a tree has a root")
-}
-
-// A claim can't name the calls of a closure, so the fold calls its user's only through this.
-inline fn build_node<T: Owned, E>(
-  node: Int,
-  take left: T?,
-  take right: T?,
-  build: fn(Int, take T?, take T?) -> T fails E,
-) -> T fails E {
-  claim if succeeds { identical(result, build(node, left, right)) }
-
-  build(node, left, right)
-}
-
-spec fn was_built<T: Owned>(node: Int, value: T) -> Bool {
-  any build_node<T>(built, _, _, _) returned made { built == node and identical(made, value) }
 }
 
 // A right child comes straight after its parent, or after the subtree of a left one.

@@ -41,16 +41,16 @@ pub spec fn shared_out(flags: [Bool]) -> [Int] {
   }
 }
 
-// `word` has the shares so far, and then zeros.
-pub proof fn one_more_flag(flags: [Bool], at: Int, word: [Int]) {
+// `shares` starts with what the flags before `at` give to each node.
+pub proof fn one_more_flag(flags: [Bool], at: Int, shares: [Int]) {
   spec node = flags[..at].count(flag => not flag)
 
-  require 0 <= at < flags.size, node < word.size, word[..node + 1] == shared_out(flags[..at])
+  require 0 <= at < flags.size, node < shares.size, shares[..node + 1] == shared_out(flags[..at])
 
   claim if flags[at] {
-    shared_out(flags[..at + 1]) == word.with_item_at(node, word[node] + 1)[..node + 1]
+    shared_out(flags[..at + 1]) == shares.with_item_at(node, shares[node] + 1)[..node + 1]
   } else {
-    shared_out(flags[..at + 1]) == word[..node + 1] + [0]
+    shared_out(flags[..at + 1]) == shares[..node + 1] + [0]
   }
 }
 

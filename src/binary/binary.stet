@@ -249,6 +249,8 @@ pub fn BinaryTree.shape_of<T>(
     invariant code.size + unvisited.size <= limit
     invariant unvisited.size == open_places_at(children_in(code), code.size)
     invariant every earlier in 0..code.size { open_places_at(children_in(code), earlier) >= 1 }
+
+    // The rest of the root's shape is that of the nodes that are still to be visited.
     invariant is_on_course(root, left_of, right_of, code, unvisited)
 
     spec before = unvisited + [node]

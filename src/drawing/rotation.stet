@@ -72,28 +72,7 @@ proof fn rotation_is_tree_at_first_lowest(word: [Int], start: Int) {
 
   prove every at in 0..start {
     open_places_at(code, at + tail) == open_places_at(word, at) - open_places_at(word, start)
-  } by {
-    open_places_after_rotation(word, start, at + tail)
   }
-
-  prove if is_first_lowest(word, start) {
-    every node in 0..code.size { open_places_at(code, node) >= 1 }
-  } by {
-    prove every node in 0..code.size { open_places_at(code, node) >= 1 } by {
-      open_places_after_rotation(word, start, node)
-    }
-  }
-}
-
-proof fn open_places_after_rotation(word: [Int], start: Int, node: Int) {
-  require is_balanced(word), 0 <= start < word.size, 0 <= node < word.size
-
-  claim open_places_at(rotated(word, start), node) + open_places_at(word, start)
-    == if start + node < word.size {
-      open_places_at(word, start + node) + 1
-    } else {
-      open_places_at(word, start + node - word.size)
-    }
 }
 
 proof fn only_one_rotation_is_a_tree(word: [Int], root: Int) {

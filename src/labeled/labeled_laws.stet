@@ -119,11 +119,7 @@ proof fn symmetries_with_copies(names: [Int], node: Int, copies: Int) {
   claim symmetries(longer) == factorial(copies) * symmetries(names)
   claim longer.count_of(node) == max(copies, 0)
 
-  if copies > 0 {
-    spec shorter = names + range_list(0, copies - 1).map(_ => node)
-    symmetries_with_copies(names, node, copies - 1)
-    prove symmetries(longer) == copies * symmetries(shorter)
-  }
+  if copies > 0 { symmetries_with_copies(names, node, copies - 1) }
 }
 
 proof fn sibling_orders_ignore_labels(a: [Int], b: [Int]) {

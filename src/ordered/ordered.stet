@@ -240,10 +240,6 @@ pub fn OrderedTree.shape_of<T>(root: T, limit: Int, children_of: fn(T) -> [T]) -
     decreases limit - code.size
     invariant code.size + unvisited.size <= limit
     invariant unvisited.size == open_places_at(code, code.size)
-    invariant every earlier in 0..code.size {
-      code[earlier] >= 0 and open_places_at(code, earlier) >= 1
-    }
-
     invariant is_on_course(root, children_of, code, unvisited)
 
     spec others = unvisited

@@ -66,6 +66,7 @@ pub proof fn found_nodes_are_there<T>(
     is_over_limit(root, count_of, child_at, code.sum() + count)
   }
 
+  // What an unvisited node says is still ahead, so the root has it too.
   count_is_here_or_below(parent, count_of, child_at, count)
   by_list.found_nodes_are_there(root, node => listed(node, count_of, child_at), code, unvisited)
 }

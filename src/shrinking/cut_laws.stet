@@ -90,8 +90,9 @@ pub proof fn removal_leaves_a_tree(code: [Int], node: Int, first: Int, count: In
   subtrees_follow_on(code, node + 1, first, count)
   subtrees_end_when_full(code, from, count)
 
-  // Up to the gap there are `count` fewer places to fill, and after it as many as there were.
   spec left = fewer[..from] + fewer[to..]
+
+  // Up to the gap there are `count` fewer places to fill, and after it as many as there were.
   prove every at in node + 1..=from { open_places_at(left, at) == open_places_at(code, at) - count }
   prove every at in from..=left.size {
     open_places_at(left, at) == open_places_at(code, at + to - from)

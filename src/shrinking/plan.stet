@@ -129,7 +129,6 @@ fn single_steps(tree: Traced, allowed: Allowed) -> List<Cut> {
 
     bounds = tree.child_bounds(node)
     for at in 0..children {
-      invariant every step in steps { allowed.lets_cut(tree, step) }
       invariant every earlier in 0..at { steps.has(:lift(node, bounds[earlier])) }
       invariant every step: Cut {
         if step is :remove(parent, earlier, 1)

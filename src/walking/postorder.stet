@@ -120,7 +120,6 @@ proof fn closing_keeps_course(code: [Int], path: [OpenNode], unread: Int, waitin
     and (path.size == 1 or path[path.size - 2].children_left >= 1)
     and is_on_course(code, closed_path(path), unread, others + [node])
 
-  prove is_on_course(code, path[..path.size - 1], node, others)
   if path.size == 1 {
     tree_is_one_subtree(code)
   } else {

@@ -64,14 +64,13 @@ pub fn check_counts(counts: [Int]) -> Int fails Refusal {
 
   // A number of children is a position in `counts`, and no `Size` is above 2^56. So the places of
   // 2^48 nodes can be too many for an Int, but they fit in an i128.
-  spec most_children = 1 << 56
   var nodes = 0, places: i128 = 1  // The root has a place without being a child.
   for children, count in counts {
     invariant nodes == counts[..children].sum() and nodes <= max_nodes
-    invariant 0 <= nodes and 1 <= places <= 1 + most_children * nodes
+    invariant 0 <= nodes and 1 <= places <= 1 + (1 << 56) * nodes
 
     if count > max_nodes - nodes { fail :too_many_nodes }
-    prove 0 <= children * count <= most_children * count
+    prove 0 <= children * count <= (1 << 56) * count
     nodes += count
     places += i128(children) * i128(count)
   }

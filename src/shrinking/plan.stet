@@ -18,14 +18,6 @@ fn phase_for(least: Int) -> Phase {
   if least > 1 { :sweeping(least) } else { :stepping }
 }
 
-// This falls from each phase to the next.
-spec fn rank_of(phase: Phase) -> Int {
-  match phase {
-    :sweeping(least) => least
-    :stepping => 0
-  }
-}
-
 pub type Plan {
   pub readonly tree: Traced,
   pub readonly allowed: Allowed,
@@ -59,7 +51,7 @@ pub fn Plan.next(edit self) -> Cut? {
   }
 
   loop {
-    decreases (rank_of(@phase), @at)
+    decreases (if @phase is :sweeping(least) { least } else { 1 }, @at)
     invariant 0 <= @at and every cut in @cuts { @allowed.lets_cut(@tree, cut) }
     invariant if @phase is :stepping { has_every_step(@cuts, @tree, @allowed) }
 

@@ -32,8 +32,6 @@ None.
 - `shape_by_position` asks for a node's children from the last to the first.
 - If a tree is too large and also has a negative number of children, the fault that's met first is
   reported.
-- A size that's allowed but doesn't fit in memory isn't refused. The program runs out of memory. The
-  same goes for a limit that doesn't fit, if the tree is as large or has a cycle.
 - Only the answers since a check's last yes count toward being finished. Since that yes it's never
   given the same tree with the same origins twice, but one that it refused before may come again.
 - Shrinking is finished even if the last answer that it needed used up the last call.

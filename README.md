@@ -1,39 +1,64 @@
 # randomtrees
 
-A Stet package that draws random trees of an exact size, for testing. You give it a number of nodes,
-perhaps with a number of leaves, or how many nodes should have each number of children, and every tree
-that fits is equally likely. It takes linear time, with no recursion and no retries, and folds the
-result into your own type. If a tree shows a bug, the package can shrink it.
+This Stet package draws random trees of an exact size, to use as test inputs. You say how many nodes
+you want, and perhaps how many leaves, or how many nodes should have each number of children. Every
+tree that fits is equally likely, and a draw takes linear time. You then fold the tree into your own
+type. If it shows a bug, the package can shrink it.
 
-Add it with `stet add PATH_TO_THIS_FOLDER local/randomtrees`, and then:
+## Drawing a tree and folding it
+
+Add the package with `stet add PATH_TO_THIS_FOLDER local/randomtrees`, and run this:
 
 ```stet
 import random
 import local/randomtrees { OrderedTree }
 
-data Folder { name: Text, inside: List<Folder> }
+unique type Expression = number(Int) | negate(Expression) | add(Expression, Expression)
+
+fn written(expression: Expression) -> Text {
+  match expression {
+    :number(n) => "{n}"
+    :negate(a) => "-{written(a)}"
+    :add(a, b) => "({written(a)} + {written(b)})"
+  }
+}
 
 fn main() {
   var rng = random.new(1)
 
-  // Any ordered tree with exactly 100 nodes.
-  shape = OrderedTree.draw(100, edit rng)
-  root = shape.fold<Folder>((node, take inside) => Folder { name: "folder {node}", inside })
-  Console.print("{root.name} holds {root.inside.size} of the other 99")
+  // The tree has 5 leaves, 2 nodes with one child, and 4 with two.
+  tree = OrderedTree.draw_with_counts([5, 2, 4], edit rng)
 
-  // 4 leaves, 1 node with one child, 1 with two and 1 with three.
-  mixed = OrderedTree.draw_with_counts([4, 1, 1, 1], edit rng)
-  Console.print(mixed.fold<Text>((_, children) => "({children.join("")})"))
+  // The fold gives your function each node, with what it returned for that node's children.
+  expression = tree.fold<Expression>((_, take operands) => match operands.size {
+    0 => :number(rng.between(1, 9))
+    1 => :negate(operands.remove(0))
+    2 => :add(operands.remove(0), operands.remove(0))
+    else => panic("the counts have no node with more than 2 children")
+  })
 
-  // This prints "the counts have 2 leaves too many to form a tree".
-  _ = OrderedTree.draw_with_counts([6, 1, 1, 1], edit rng) catch refusal {
-    Console.print("{refusal}")
-  }
+  Console.print(written(expression))  // This prints "(-(-(9 + 9) + (9 + 7)) + 6)".
 }
 ```
 
-demo/main.stet draws an arithmetic expression, a binary tree and a network. Run it with
-`stet run demo/main.stet`.
+For any tree of 100 nodes, write `OrderedTree.draw(100, edit rng)`. To see the other kinds of tree,
+run `stet run demo/main.stet`.
+
+## What to watch for
+
+- **A fold that copies is slow.** Move the children into their parent, with `take` and `remove` as
+  above. A pattern such as `[a, b] => :add(a, b)` copies both subtrees, and then a deep tree of 40,000
+  nodes takes 20 seconds. If your type is a `unique type`, such a copy won't compile.
+- **A size that doesn't fit in memory ends the program.** Sizes up to 2^48 are allowed, so it isn't
+  refused.
+- **So does a limit that doesn't fit,** if you read the shape of a tree that's as large or has a cycle.
+  A cycle is followed up to the limit, so don't give `Int.max_value()` to mean that there is none.
+- **A source that runs out isn't fair.** A source can't fail, so one that reads a fuzzer's bytes may
+  answer 0 once they're gone. The tree still has the right size and counts.
+- **Give shrinking a limit of about 1,000 calls.** If a bug needs a large tree, the time to finish
+  grows with the square of what's left. An ordered tree that had to keep 32,768 of 100,000 nodes was
+  within nine nodes of that after 1,000 calls and 0.4 seconds. Finishing took 100,364 calls and 34
+  seconds.
 
 ## The three kinds
 
@@ -43,153 +68,87 @@ demo/main.stet draws an arithmetic expression, a binary tree and a network. Run 
 | `BinaryTree` | the same, and whether an only child is left or right | `:leaf`, `:left`, `:right` or `:both` for each node, in preorder | `(node, left, right)`, where a missing child is none |
 | `LabeledTree` | the root, and the parent of each node from 0 to n - 1 | its Prüfer sequence | `(node, children)`, with the smallest child first |
 
-In the first two, `node` is the position in preorder. A fold builds children before their parent, and
-stops if your function fails.
-
-Move the children into their parent, with `take` and `remove` as the demo does. A pattern such as
-`[a, b] => :add(a, b)` copies both subtrees, and then a deep tree of 40,000 nodes takes 20 seconds.
-If your type is a `unique type`, such a copy won't compile.
+In the first two, `node` is the position in preorder.
 
 | Call | What it does |
 |-|-|
-| `draw(size, edit source)` | Draws a tree with `size` nodes, counting the leaves. |
-| `draw_with_counts(counts, edit source)` | Draws a tree in which `counts[k]` nodes have k children. For a binary tree there are three counts. |
-| `OrderedTree.draw_with_leaves(size, leaves, edit source)` | Draws a tree with `size` nodes, of which `leaves` have no children. It can have from 1 to `size - 1` leaves, or just 1 if the size is 1. |
-| `BinaryTree.draw_with_leaves(size, leaves, edit source)` | Does the same for a binary tree, which can have from 1 leaf to half of `size`, rounded up. |
-| `tree.size()` | Returns the number of nodes. |
-| `tree.fold<T>(build)` | Builds a `T` from the leaves up. |
-| `tree.encode()`, `decode(code)` | Turn a tree into its code and back. `decode` fails with `BadCode`. |
-| `OrderedTree.shape_of(root, limit, children_of)`, `BinaryTree.shape_of(root, limit, left_of, right_of)` | Return the shape of a tree of your own, which you can then encode. They fail with `BadShape`. |
-| `OrderedTree.shape_by_position(root, limit, count_of, child_at)` | Does the same for children that aren't kept in a list. |
-| `tree.shrink(limit, check, allowed)` | Cuts a tree down while it still shows a bug. It fails with `BadShrink`, or as your check does. |
-| `LabeledTree.from_parents(parents)`, `tree.parents()`, `tree.edges()` | Turn a list of parents into a labeled tree, and a tree into parents or `(parent, child)` pairs. `from_parents` fails with `BadParents`. |
+| `draw(size, edit source)` | It draws a tree with `size` nodes, counting the leaves. |
+| `draw_with_counts(counts, edit source)` | It draws a tree in which `counts[k]` nodes have k children. A binary tree takes three counts, and `[n + 1, 0, n]` gives a full one. |
+| `draw_with_leaves(size, leaves, edit source)` | It draws an ordered tree with from 1 to `size - 1` leaves, or a binary one with from 1 to half of `size`, rounded up. A lone root is 1 leaf. |
+| `tree.size()` | It returns the number of nodes. |
+| `tree.fold<T>(build)` | It builds a `T` from the leaves up, and stops if your function fails. |
+| `tree.encode()`, `decode(code)` | They turn a tree into its code and back. `decode` fails with `BadCode`. |
+| `tree.parents()`, `tree.edges()`, `from_parents(parents)` | They turn a labeled tree into its parents or its `(parent, child)` pairs, and parents into a tree. `from_parents` fails with `BadParents`. |
 
-- **Counts** form a tree if there's one leaf, plus k - 1 more for each inner node with k children.
-  Otherwise a draw fails with a `Refusal`, such as `:leaf_surplus(2)` or `:leaf_shortage(1)`.
-- **A number of leaves** is checked after the size. A negative one fails with `:negative_count(0)`, and
-  any other that's out of range with its distance to the nearest that's in range. So 9 leaves for an
-  ordered tree of 5 nodes is `:leaf_surplus(5)`, and 0 leaves is `:leaf_shortage(1)`.
-- **A full binary tree** with n forks has the counts `[n + 1, 0, n]`.
-- **For an unrooted labeled tree,** draw by size, and ignore the direction of `edges()`.
-- **A Prüfer sequence** here has n - 1 numbers, and ends with the root. To decode the usual one, of
-  n - 2 numbers from 0 to n - 1, add n - 1 to its end.
+A draw that no tree fits fails with a `Refusal`. Counts need one leaf, plus k - 1 more for each inner
+node with k children, so `[7, 2, 4]` fails with `:leaf_surplus(2)`. For an ordered tree of 5 nodes, 9
+leaves is `:leaf_surplus(5)`, 0 is `:leaf_shortage(1)`, and a negative number is `:negative_count(0)`.
 
-## Reading a shape
-
-To encode a tree of your own, such as an input that failed, read its shape. If its nodes keep their
-children in a list, write `OrderedTree.shape_of(root, 100, folder => folder.inside)`. Otherwise say
-how many children a node has, and which is at each position, counting from 0:
-
-```stet
-import local/randomtrees { OrderedTree }
-
-unique type Expression = number(Int) | negate(Expression) | add(Expression, Expression)
-
-fn operand_count(expression: Expression) -> Int {
-  match expression {
-    :number(_) => 0
-    :negate(_) => 1
-    :add(_, _) => 2
-  }
-}
-
-fn operand(expression: Expression, at: Int) -> read Expression {
-  match expression {
-    :number(_) => panic("a number has no operands")
-    :negate(a) => a
-    :add(a, b) => if at == 0 { a } else { b }
-  }
-}
-
-fn main() {
-  sum: Expression = :add(:negate(:number(1)), :number(2))
-  shape = OrderedTree.shape_by_position(sum, limit: 100, operand_count, operand)
-  Console.print("{shape.encode()}")  // This prints [2, 1, 0, 0].
-
-  // This prints "the tree has more nodes than the limit of 3, or has a cycle".
-  _ = OrderedTree.shape_by_position(sum, limit: 3, operand_count, operand) catch fault {
-    Console.print("{fault}")
-  }
-}
-```
-
-- **The limit** is the most nodes that you'll accept. A larger tree fails with `:over_limit(limit)`,
-  and so does any tree if the limit is below 1.
-- **A node that's reached twice counts twice.** So a cycle fails in the same way, and isn't told apart
-  from a large tree.
-- **Time and memory** grow only with the smaller of the limit and the tree, however many children a
-  node has. A cycle is followed up to the limit, so choose one that fits in memory.
-- **Your nodes** are borrowed, and `child_at` is only asked for positions that a node has. If
-  `count_of` gives a negative number, the call fails with `:negative_children(number)`.
+For an unrooted labeled tree, draw by size and ignore the direction of `edges()`. A Prüfer sequence
+here has n - 1 numbers, and ends with the root. To decode the usual one, of n - 2 numbers from 0 to
+n - 1, add n - 1 to its end.
 
 ## Shrinking
 
-Give `shrink` a limit on its calls, and a check that says whether a tree shows the bug. With each
-tree, the check gets its origins: `origins[node]` is the number that a fold's `node` had in your own
-tree. Look your values up by origin, and they stay on the same nodes.
+`shrink` cuts a tree down for as long as your check says that it still shows a bug. With each tree,
+the check gets its origins: `origins[node]` is the number that the node had in your own tree. Look
+your values up by origin, and they stay on the same nodes. Give every node a value, since one that
+loses its children becomes a leaf.
 
 ```stet
 import random
 import local/randomtrees { OrderedTree }
 
-unique type Expression = number(Int) | negate(Expression) | add(Expression, Expression)
-
-fn expression_of(tree: OrderedTree, origins: [Int], numbers: [Int]) -> Expression {
-  tree.fold<Expression>((node, take operands) => match operands.size {
-    0 => :number(numbers[origins[node]])
-    1 => :negate(operands.remove(0))
-    2 => :add(operands.remove(0), operands.remove(0))
-    else => panic("no other number of children is allowed")
-  })
-}
-
-// This has a bug: it writes the negation of a negative number as "--7".
-fn written(expression: Expression) -> Text {
-  match expression {
-    :number(n) => "{n}"
-    :negate(:number(n)) => "-{n}"
-    :negate(a) => "-({written(a)})"
-    :add(a, b) => "({written(a)} + {written(b)})"
-  }
-}
-
 fn main() {
   var rng = random.new(1)
   drawn = OrderedTree.draw_with_counts([401, 199, 400], edit rng)
+  numbers = List.filled_by(drawn.size(), _ => rng.between(0, 99))
 
-  // Every node gets a number, since one that loses its children becomes a leaf.
-  numbers = List.filled_by(drawn.size(), _ => rng.between(-9, 99))
-
+  // Say that the bug shows if a node with an only child holds a 7.
   shrunk = drawn.shrink(limit: 1000, allowed: [0, 1, 2], check: (tree, origins) => {
-    written(expression_of(tree, origins, numbers)).contains("--")
+    tree.fold<Bool>((node, below) => {
+      below.has(true) or (below.size == 1 and numbers[origins[node]] == 7)
+    })
   })
 
-  // This prints "--3 is left of nodes [369, 370], after 16 calls".
-  small = written(expression_of(shrunk.tree, shrunk.origins, numbers))
-  Console.print("{small} is left of nodes {shrunk.origins}, after {shrunk.calls} calls")
+  // This prints "[1, 0] from nodes [402, 404], in 22 calls".
+  Console.print("{shrunk.tree.encode()} from nodes {shrunk.origins}, in {shrunk.calls} calls")
 }
 ```
 
 - **There are three steps.** One removes a child of a node, and one all of its children, with everything
   below them. The third puts a child in its parent's place, and the parent and its other subtrees go.
-- **The first call** gets your own tree. Each later one gets a tree that's one or more steps from the
-  last that your check said yes to. The same request and answers always give the same result.
-- **Ordered children** keep their order. **Binary children** keep their sides, but one that takes its
-  parent's place takes its parent's side. **Labeled nodes** are numbered again from 0, in their old
-  order.
+- **Children keep their order and their sides,** but one that takes its parent's place takes its
+  parent's side. Labeled nodes are numbered again from 0, in their old order.
 - **`allowed`** lists the numbers of children that a node may have, in any order. Leave it out to
   allow all.
-- **The result** is a `Shrunk`. Its `tree` is the last that your check said yes to, and it also has
-  `origins`, `calls` and `is_finished`. Finished means that your check said no to every single step from
-  that tree that gives an allowed one. If the calls run out first, you get the tree so far.
-- **It fails** with the first of these that applies: `:limit_too_low(limit)` if that's below 1,
+- **The result** is a `Shrunk`, with `tree`, `origins`, `calls` and `is_finished`. If the calls run out
+  first, you get the tree so far. The same request and answers always give the same calls and result.
+- **It fails** with the first `BadShrink` that applies: `:limit_too_low(limit)` if that's below 1,
   `:not_allowed(node, children)` for the lowest such node of your tree, and `:no_bug` if your check
-  says no to your tree. Only the last makes a call. If your check fails, shrinking stops with that
-  failure.
-- **Large trees take few calls,** as large parts are tried first. If a bug needs two given nodes of
-  100,000, shrinking finishes within 1,000 calls and usually takes about 100, with all numbers allowed
-  or just 0 and 2. A result has up to three single steps for each node, and each takes a call. The time
-  for each call, and the memory, are linear in the tree.
+  says no to your tree. Only the last makes a call. A failure of your check is passed on.
+- **Large parts are tried first.** If a bug needs two given nodes of 100,000, shrinking finishes within
+  1,000 calls and usually takes about 100, with all numbers allowed or just 0 and 2. The time for each
+  call, and the memory, are linear in the tree.
+
+## Reading a shape
+
+To encode or shrink a tree of your own, such as an input that failed, first read its shape. These
+calls borrow your nodes.
+
+| If your nodes have | Call |
+|-|-|
+| a list of children | `OrderedTree.shape_of(root, limit, node => node.children)` |
+| a number of children, and one at each position from 0 | `OrderedTree.shape_by_position(root, limit, count_of, child_at)` |
+| an optional left and right child | `BinaryTree.shape_of(root, limit, node => node.left, node => node.right)` |
+
+For the `Expression` above, you would write `fn count_of(expression: Expression) -> Int` and
+`fn child_at(expression: Expression, at: Int) -> read Expression`.
+
+The limit is the most nodes that you'll accept, and a larger tree fails with the `BadShape`
+`:over_limit(limit)`. So does any tree if the limit is below 1. A node that's reached twice counts
+twice, so a cycle fails in the same way. If `count_of` gives a negative number, the call fails with
+`:negative_children(number)`.
 
 ## Random numbers
 
@@ -210,42 +169,31 @@ fn main() {
 }
 ```
 
-Trees are as fair as the source is. An `Rng` repeats its trees from a seed, but it has only 2^64 seeds,
-so its first draw can't reach every tree of more than about 36 nodes, or 16 if they're labeled.
-
-A source can't fail. One that runs out of bytes, as a fuzzer's does, may answer 0 from then on. The
-tree then has the right size and counts, but isn't fair.
+An `Rng` repeats its trees from a seed, but it has only 2^64 seeds, so its first draw can't reach every
+tree of more than about 36 nodes, or 16 if they're labeled.
 
 ## What's proved
 
-- **Size and counts.** A drawn tree of any kind is a tree, and has exactly the size, the size
-  and leaves, or the counts that you asked for.
+- **Size and counts.** A drawn tree is a tree, and has exactly the size, the size and leaves, or the
+  counts that you asked for.
 - **Equal likelihood.** If your source is fair, every tree that fits your request is equally likely,
   at every size and for all eight draws. A draw never retries: the request alone decides how many
-  numbers it asks for, and their bounds. proved.stet states this.
-- **An `Rng`** gives a draw the same numbers that its own `below` would give you.
+  numbers it asks for, and their bounds. An `Rng` gives a draw the same numbers that it would give you.
 - **Refusals.** A draw is refused exactly when no tree fits the request, a number in it is negative,
   or there would be more than 2^48 nodes. The refusal names the first fault, gives the exact surplus
   or shortage of leaves, and takes nothing from the source. A size is checked before its leaves.
   Counts are checked for a negative one, then for their total, and then for their leaves.
-- **Codes.** `decode` accepts exactly the codes of trees, and `encode` gives the same code back.
-  Decoding a tree's code gives the same tree. A labeled tree's code follows Prüfer's rule, and
-  different codes give different parents. Any fault that `decode` names is real.
+- **Codes and parents.** `decode` accepts exactly the codes of trees, and it and `encode` undo each
+  other. A labeled tree's code follows Prüfer's rule, and different codes give different parents.
+  `from_parents` accepts exactly the lists that have one root which every node leads to. Any fault that
+  it or `decode` names is real. `edges` has each parent and child once, in order of the children.
 - **Folds.** A fold that succeeds builds each node once, from what was built for that node's own
   children, in order or on their own sides, and returns what was built for the root.
-- **Shapes.** Each of the three ways to read a shape returns your tree's exact shape, within your
-  limit. It fails with `:over_limit` only if your tree is larger than the limit or has a cycle. It
-  fails with `:negative_children` only if one of your nodes gave that negative number, and never
-  succeeds if one would.
-- **Cycles.** However your nodes are linked, reading a shape ends, doesn't recurse or panic, and asks
-  only for positions that a node has.
-- **`from_parents`** accepts exactly the lists that have one root which every node leads to, and any
-  fault that it names is real. **`edges`** has each parent and child once, in order of the children.
-- **Depth.** Drawing from an `Rng`, `decode`, `from_parents`, folding, and a labeled tree's `encode`
-  and `edges` always end, and don't recurse or panic.
-- **Shrinking.** The three kinds share one search, which works on an ordered tree with origins. The
-  rules below are proved of that search. Handing it your tree, limit and allowed numbers, and turning
-  what it gives into your check's trees and your result, is only tested.
+- **Shapes.** Reading a shape returns your tree's exact shape, within your limit, and asks only for
+  positions that a node has. It fails with `:over_limit` only if your tree is larger than the limit or
+  has a cycle. It fails with `:negative_children` only if one of your nodes gave that negative number,
+  and never succeeds if one would.
+- **Shrinking.** These rules are proved of the one search that the three kinds share:
   - Your check gets your tree first. After that it gets real trees with allowed numbers of children.
     Each is made from the last that it said yes to, by removing neighboring children or putting a
     descendant in a node's place. Each node that's left keeps its origin.
@@ -253,50 +201,46 @@ tree then has the right size and counts, but isn't fair.
     the limit. If it's called finished, your check said no to every allowed single step from it. If
     not, all the calls were used.
   - It fails only for the first reason that applies, or because your check failed, and no call follows.
-- **Shrinking ends** for all three kinds, whatever your check answers, and doesn't recurse. That it
-  never panics is proved only for an ordered tree. A binary or labeled tree is checked on every call to
-  be a tree of its kind, and shrinking would panic if it weren't.
+- **No tree is too deep.** Drawing from an `Rng`, `decode`, `from_parents`, folding, reading a shape,
+  shrinking, and a labeled tree's `encode` and `edges` always end, and don't recurse or panic. There's
+  one exception: as a binary or labeled tree is shrunk, it's checked on every call to be a tree of its
+  kind, and shrinking would panic if it weren't.
 
-### Where the proofs stop
+The proofs don't cover running out of memory, or a source or a function of yours that panics or never
+returns. They take it that each of a source's answers is equally likely, whatever came before. That
+an answer is in range is checked on every call, and a draw panics if it isn't.
 
-- **Memory and your own code.** They don't cover running out of memory, or a source or a function of
-  yours that panics or never returns.
-- **Your source.** They take it that each answer is equally likely, whatever came before. That an
-  answer is in range is checked on every call, and a draw panics if it isn't.
-- **Sample types.** Your own types and functions run the same code, but the proofs are about these:
-  - Draws use a source that notes its answers, which a draw can't tell from any other. That's why
-    `stet prove` calls those claims empty in the demo and the benchmark, which use a plain `Rng`.
-  - Folds build numbers. Shapes are read from numbered nodes, by functions that have no effects.
-  - Shrinking uses a check that gives any answers, and may fail at any call.
-- **Extra calls.** A fold or a shrink calls your function in one place, and the proofs count the calls
-  made there. That it's called nowhere else is only tested.
+Your own types run the same code, but the proofs are about sample ones. Draws use a source that notes
+its answers, which is why `stet prove` calls those claims empty in the demo and the benchmark. Folds
+build numbers. Shapes are read from numbered nodes with any links, by functions that have no effects.
+Shrinking uses a check that gives any answers, and for an ordered tree may fail at any call.
 
 ## What's only tested
 
-- **That an `Rng` is fair enough.** Trees of up to 9 nodes pass a chi-square test, and trees of 120,000
+- **An `Rng` is fair enough.** Trees of up to 9 nodes pass a chi-square test, and trees of 120,000
   have the shares of leaves and sides that fair ones do.
-- **The order of a fold's calls,** beyond children coming before their parent, and that it stops at
-  the first failure.
-- **That a drawn tree comes back** when it's folded into a type of your own and its shape is read.
-- **That reading a shape does no more work** than the smaller of the limit and the tree calls for.
-- **The sides and labels of a shrunk tree,** and the origins that shrinking starts from. Every call for
-  small trees of each kind is compared with a slow model of the three steps. That also tests that a
-  result which is finished is called so, and that the same answers give the same calls.
-- **How many calls shrinking takes,** on nine shapes of about 100,000 nodes, and its time and memory.
-- **The wording of the messages.**
-- **Speed.** test/large.sh draws, encodes, decodes, folds, reads back and shrinks trees of two million
-  nodes, including a path, a star, and trees with very few and very many leaves. In bench/main.stet,
-  drawing ten million nodes took about half a second or less for an ordered or a binary tree, and at
-  most two seconds for a labeled one.
+- **A seed draws the same trees as it always has,** and the messages have the right words.
+- **Your function gets no extra calls.** A fold or a shrink calls it in one place, and the proofs count
+  only the calls made there. The order of a fold's calls, beyond children coming before their parent,
+  is only tested too, as is that it stops at the first failure.
+- **A drawn tree comes back** when it's folded into your own type and its shape is read.
+- **Reading a shape does no more work** than the smaller of the limit and the tree calls for.
+- **Each kind of tree is handed to shrinking's search and back,** with its limit, allowed numbers,
+  origins, sides and labels. Every call for small trees is compared with a slow model of the three
+  steps. That also tests that a finished result is called so, and that the calls repeat.
+- **Shrinking takes few calls,** on nine shapes of about 100,000 nodes.
+- **Large trees are fast.** test/large.sh draws, encodes, decodes, folds, reads back and shrinks trees
+  of two million nodes, from a path to a star. In bench/main.stet, drawing ten million nodes took about
+  half a second or less for an ordered or a binary tree, and at most two seconds for a labeled
+  one.
 
-The tests also check the proofs' definitions from outside. They give each draw every possible series
-of answers, for trees of up to 4 to 7 nodes, depending on the draw. They compare the folds and codes
-with plain recursive versions and with examples.
+The tests also check the proofs' definitions from outside. They give each draw of a small tree every
+possible series of answers, and compare the folds and codes with plain recursive versions.
 
 ## Finding your way in the code
 
-randomtrees.stet lists what callers can use, and proved.stet states the main theorems. A module whose
-name ends in `_laws` has only definitions and proofs, and none of it runs.
+randomtrees.stet lists what callers can use. proved.stet proves equal likelihood, and ending.stet that
+calls end. A module whose name ends in `_laws` has only definitions and proofs, and none of it runs.
 
 | Folder | What it holds |
 |-|-|
@@ -304,4 +248,4 @@ name ends in `_laws` has only definitions and proofs, and none of it runs.
 | src/drawing | The draws share these checks of a request, sources, shuffles and rotation. |
 | src/walking | These are the preorder code, and what the folds and the readers of shapes share. |
 | src/shrinking | This is the one search that shrinks all three kinds. |
-| tests | Each file tests one rule as a caller sees it. |
+| tests | Each file tests one subject as a caller sees it. |
